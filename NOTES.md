@@ -1,0 +1,14 @@
+# Notes
+
+## Open questions about the spec
+- **Are the requested digits decimal places or significant digits?** We take them as decimal places, since the spec asks for fixed point. So J₁₀₀(1), which is about 10⁻¹⁸⁹, is zero to 30 digits.
+- **Which Bessel functions?** We take those of the first kind, Jₙ, for whole orders from 0 up and a real argument. Those are the ones that are one or zero at zero.
+- **What does a caller supply for zeros?** The spec says "an argument and digit count", but a zero is itself an argument. We take an order, and which of its zeros are wanted. Zeros of the slopes aren't offered.
+
+## Rules that must always hold
+1. I get an answer only after two runs, with different starting orders and precisions, agree on every digit that I asked for. Otherwise I'm told that it didn't settle.
+2. Every value, slope and zero that I get is the true one, rounded to the nearest last digit.
+3. At zero, order zero is exactly one and every higher order is exactly zero.
+4. I get just the orders or zeros that I asked for, in order, with none skipped or repeated.
+5. My argument is taken exactly as I gave it, or refused.
+6. However high the recurrence starts, it keeps only a few working values beyond my output.

@@ -1,0 +1,2 @@
+# bessel
+Whole runs of Bessel functions, their slopes and their zeros, to any number of decimal places.
