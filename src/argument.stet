@@ -1,0 +1,88 @@
+// The point at which the functions are evaluated.
+import big { Integer, Nat }
+import ./fixed { Fixed, limit, power_of_ten }
+
+// Without this, a few bytes such as "1e-99999999999" could ask for all of memory.
+const max_exponent = 9999
+
+// An exact fraction, in lowest terms, from -2^40 to 2^40.
+pub type Argument { pub readonly numerator: Integer, pub readonly denominator: Nat }
+  where not denominator.is_zero()
+
+pub Argument is Equal
+
+pub type InvalidArgument = not_a_number | zero_denominator | too_large | exponent_too_long
+
+pub InvalidArgument is Shown {
+  fn text(self) -> Text {
+    match self {
+      :not_a_number => "the argument isn't a finite decimal number"
+      :zero_denominator => "the argument's denominator is zero"
+      :too_large => "the argument isn't between -2^40 and 2^40"
+      :exponent_too_long => "the argument's exponent is beyond {max_exponent} either way"
+    }
+  }
+}
+
+pub fn Argument.from_ratio(numerator: Integer, denominator: Integer) -> Argument
+    fails InvalidArgument {
+  if denominator.is_zero() { fail InvalidArgument.zero_denominator }
+  if numerator.abs().compare(denominator.abs().mul_int(limit)) > 0 {
+    fail InvalidArgument.too_large
+  }
+
+  // A numerator that fits in a word makes the recurrence much faster.
+  common = numerator.magnitude.gcd(denominator.magnitude)
+  Argument {
+    numerator: Integer.from_sign_and_magnitude(
+      numerator.negative != denominator.negative,
+      quotient(numerator.magnitude, common),
+    ),
+    denominator: quotient(denominator.magnitude, common),
+  }
+}
+
+pub fn Argument.from_int(x: Int) -> Argument fails InvalidArgument {
+  Argument.from_ratio(Integer.from_int(x), Integer.from_int(1))
+}
+
+// Takes one of the package's own results, such as a zero.
+pub fn Argument.from_fixed(x: Fixed) -> Argument fails InvalidArgument {
+  Argument.from_ratio(x.units, power_of_ten(x.digits))
+}
+
+// Takes the float's exact value. For 0.1, that differs from a tenth in the 18th place.
+pub fn Argument.from_float(x: F64) -> Argument fails InvalidArgument {
+  (fraction, exponent) = x.frexp()
+  mantissa = Integer.from_float(fraction.ldexp(53)) else fail InvalidArgument.not_a_number
+  Argument.from_ratio(
+    mantissa.shl(max(exponent - 53, 0)),
+    Integer.from_int(1).shl(max(53 - exponent, 0)),
+  )
+}
+
+// Reads a decimal number of any length, such as "12", "-0.25" or "1.5e-3".
+pub fn Argument.parse(text: Str) -> Argument fails InvalidArgument {
+  (mantissa, exponent_text) = text.cut(if text.has('E') { 'E' } else { 'e' })
+  (whole, after_point) = mantissa.cut('.')
+  fraction = after_point else ""
+  if not fraction.bytes.all(byte => byte.is_digit()) { fail InvalidArgument.not_a_number }
+
+  units = parse_integer(whole + fraction)
+  exponent = parse_exponent(exponent_text else "0") - fraction.size
+  Argument.from_ratio(units.mul(power_of_ten(max(exponent, 0))), power_of_ten(max(-exponent, 0)))
+}
+
+fn parse_exponent(text: Str) -> Int {
+  exponent = parse_integer(text).to_int() else fail InvalidArgument.exponent_too_long
+  if not (-max_exponent <= exponent <= max_exponent) { fail InvalidArgument.exponent_too_long }
+  exponent
+}
+
+fn parse_integer(text: Str) -> Integer {
+  Integer.parse_decimal(text, text.size) else fail InvalidArgument.not_a_number
+}
+
+fn quotient(dividend: Nat, divisor: Nat) -> Nat {
+  (dividend.div_rem(divisor) else panic("the divisor is never zero")).quotient
+}
