@@ -1,0 +1,157 @@
+// Arithmetic in place on numbers of several 64-bit words, with the lowest word first. Unless a
+// function says otherwise, a number is in two's complement, so the recurrence can add and subtract
+// without looking at signs.
+import big { Integer, Nat }
+
+// Returns the word that continues a number upward: all ones if it's negative, and else zero.
+pub inline fn sign_word(number: [u64]) -> u64 { 0 -% (number[number.size - 1] >> 63) }
+
+// Returns a word of the number at any position. Those below its end are zero.
+pub inline fn word_at(number: [u64], position: Int) -> u64 {
+  if position < 0 {
+    0
+  } else if position < number.size {
+    number[position]
+  } else {
+    sign_word(number)
+  }
+}
+
+// Returns how many words have to be dropped before the number fits in `size` words.
+pub inline fn excess(number: [u64], size: Size) -> Size {
+  var needed = number.size
+  while needed > size and number[needed - 1] == sign_word(number[..needed - 1]) { needed -= 1 }
+  needed - size
+}
+
+// Adds numbers of the same size, and drops the last carry.
+pub inline fn add(edit total: [u64], term: [u64]) {
+  require term.size == total.size
+
+  var carry: u64 = 0
+  for i in 0..total.size { (total[i], carry) = add_with_carry(total[i], term[i], carry) }
+}
+
+// Subtracts numbers of the same size, and drops the last borrow.
+pub inline fn subtract(edit total: [u64], term: [u64]) {
+  require term.size == total.size
+
+  var carry: u64 = 1
+  for i in 0..total.size {
+    (total[i], carry) = add_with_carry(total[i], ~term[i], carry)
+  }
+}
+
+// Divides by 2^(64 count), rounding down.
+pub fn drop_words(edit number: [u64], count: Size) {
+  require count < number.size
+
+  sign = sign_word(number)
+  kept = number.size - count
+  number.copy_items(count, 0, kept)
+  number[kept..].fill(sign)
+}
+
+// Sets `product` to `number * factor / 2^(64 point)`, for an unsigned factor. The part below the
+// point isn't worked out, which saves up to half the time, and leaves the product too low by at
+// most 2 * point.
+pub inline fn multiply(edit product: [u64], number: [u64], factor: [u64], point: Size) {
+  require point < number.size, point < factor.size
+  require product.size == number.size + factor.size - point
+
+  kept = number.size - point
+  product[..kept].fill(0)
+  for j in 0..point {
+    skipped = point - j
+    carry = number[skipped - 1].mul_high(factor[j])
+    product[kept + j] = add_row(edit product[..kept + j], number[skipped..], factor[j], carry)
+  }
+
+  for j in point..factor.size {
+    product[kept + j] = add_row(edit product[j - point..kept + j], number, factor[j], 0)
+  }
+
+  // The rows took a negative number to be 2^(64 size) more than it is.
+  if sign_word(number) != 0 { subtract(edit product[kept..], factor) }
+}
+
+// Adds `number * word + carry` to `total`, all unsigned, and returns the word that's carried out.
+inline fn add_row(edit total: [u64], number: [u64], word: u64, carry: u64) -> u64 {
+  require number.size == total.size
+
+  var high = carry
+  for i in 0..total.size {
+    (partial, first_carry) = add_with_carry(number[i] *% word, total[i], 0)
+    (low, second_carry) = add_with_carry(partial, high, 0)
+    total[i] = low
+    high = number[i].mul_high(word) +% first_carry +% second_carry
+  }
+
+  high
+}
+
+inline fn add_with_carry(a: u64, b: u64, carry: u64) -> (u64, u64) {
+  partial = a +% b
+  sum = partial +% carry
+  (sum, u64(partial < b) | u64(sum < carry))
+}
+
+// A word that's been prepared for dividing by multiplication, as in Möller and Granlund's "Improved
+// division by invariant integers". `shifted` is the word moved left until its top bit is set.
+pub type Divisor { shifted: u64, shift: Shift, reciprocal: u64 }
+
+type Shift = Int where 0 <= it < 64
+
+pub fn Divisor.new(word: u64) -> Divisor {
+  require word > 0
+
+  shift = word.leading_zeros()
+  shifted = word << shift
+  (reciprocal, _) = (~shifted).div_wide(u64.max_value(), shifted)
+  Divisor { shifted, shift, reciprocal }
+}
+
+// Divides, rounding down.
+pub inline fn divide(edit number: [u64], divisor: Divisor) {
+  // The remainder is kept shifted too. The ones above a negative number leave the largest one.
+  var remainder = sign_word(number) & (divisor.shifted -% (u64(1) << divisor.shift))
+  for i in reverse 0..number.size {
+    high = remainder | ((number[i] >> 1) >> (63 - divisor.shift))
+    (number[i], remainder) = divisor.divide_pair(high, number[i] <<% divisor.shift)
+  }
+}
+
+// Returns the quotient and the remainder of two words by `shifted`, which must be above `high`.
+inline fn Divisor.divide_pair(self, high: u64, low: u64) -> (u64, u64) {
+  (fraction, carry) = add_with_carry(@reciprocal *% high, low, 0)
+  guess = @reciprocal.mul_high(high) +% high +% carry +% 1
+  left = low -% guess *% @shifted
+
+  // The guess is often one too high, at random, so that's mended without a branch.
+  too_high = 0 -% u64(left > fraction)
+  quotient = guess +% too_high
+  remainder = left +% (too_high & @shifted)
+  if remainder >= @shifted { (quotient +% 1, remainder -% @shifted) } else { (quotient, remainder) }
+}
+
+pub fn to_integer(number: [u64]) -> Integer {
+  is_negative = sign_word(number) != 0
+  var limbs = copy number
+  if is_negative { negate(edit limbs) }
+  while limbs.last() == 0 { _ = limbs.pop() }
+  Integer.from_sign_and_magnitude(is_negative, Nat { limbs })
+}
+
+// Returns a number as `size` words, which must have room for its magnitude.
+pub fn from_integer(number: Integer, size: Size) -> List<u64> {
+  require number.magnitude.limbs.size <= size
+
+  var words = number.magnitude.low_limbs(size)
+  if number.negative { negate(edit words) }
+  words
+}
+
+pub fn negate(edit number: [u64]) {
+  var carry: u64 = 1
+  for edit word in number { (word, carry) = add_with_carry(~word, 0, carry) }
+}
