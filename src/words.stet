@@ -134,12 +134,13 @@ inline fn Divisor.divide_pair(self, high: u64, low: u64) -> (u64, u64) {
   if remainder >= @shifted { (quotient +% 1, remainder -% @shifted) } else { (quotient, remainder) }
 }
 
-pub fn to_integer(number: [u64]) -> Integer {
+pub fn to_integer(number: [u64]) -> Integer { into_integer(copy number) }
+
+pub fn into_integer(take number: List<u64>) -> Integer {
   is_negative = sign_word(number) != 0
-  var limbs = copy number
-  if is_negative { negate(edit limbs) }
-  while limbs.last() == 0 { _ = limbs.pop() }
-  Integer.from_sign_and_magnitude(is_negative, Nat { limbs })
+  if is_negative { negate(edit number) }
+  while number.last() == 0 { _ = number.pop() }
+  Integer.from_sign_and_magnitude(is_negative, Nat { limbs: number })
 }
 
 // Returns a number as `size` words, which must have room for its magnitude.
@@ -151,7 +152,14 @@ pub fn from_integer(number: Integer, size: Size) -> List<u64> {
   words
 }
 
-pub fn negate(edit number: [u64]) {
-  var carry: u64 = 1
-  for edit word in number { (word, carry) = add_with_carry(~word, 0, carry) }
+fn negate(edit number: [u64]) {
+  for edit word in number { word = ~word }
+  increment(edit number)
+}
+
+pub fn increment(edit number: [u64]) {
+  for edit word in number {
+    word = word +% 1
+    if word != 0 { return }
+  }
 }
