@@ -1,12 +1,37 @@
 // Whole runs of Bessel functions of the first kind, their slopes and their zeros, to any number of
 // decimal places.
+//
+// Each number is worked out twice, from different starting orders and at different precisions, and
+// is returned only if both round to the same digits. If they don't, another attempt is made with
+// more precision. A call that runs out of attempts fails with NotSettled.
 
 pub module
 
 import ./src/argument
 import ./src/fixed
+import ./src/orders { Request }
+import ./src/settling
 
 pub type Argument = argument.Argument
 pub type InvalidArgument = argument.InvalidArgument
 pub type Digits = fixed.Digits
 pub type Fixed = fixed.Fixed
+pub type Attempts = settling.Attempts
+pub type NotSettled = settling.NotSettled
+
+pub type Order = Int where 0 <= it <= fixed.limit
+pub type Count = Int where 0 <= it <= fixed.limit
+
+// This many settle any number that isn't within about 10^-1200 of a last digit from a tie.
+pub const default_attempts = 8
+
+// Returns J(x) for `count` consecutive orders from `first` up, rounded to `digits` decimal places.
+pub fn values(
+  x: Argument,
+  count: Count,
+  digits: Digits,
+  first: Order = 0,
+  attempts: Attempts = default_attempts,
+) -> List<Fixed> fails NotSettled {
+  orders.evaluate(x, Request { first, count, digits }, attempts)
+}

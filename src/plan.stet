@@ -18,10 +18,12 @@ pub type Plans { pub readonly coarse: Plan, pub readonly fine: Plan }
   claim @coarse.start_order < @fine.start_order and @coarse.precision < @fine.precision
 
 pub fn Plans.new(x: Ratio, goal: Goal, digits: Digits, guard_bits: Size) -> Plans {
-  coarse = Plan.new(x, goal, digits, guard_bits)
-  finer = Plan.new(x, goal, digits, guard_bits + 64)
+  Plans.of(Plan.new(x, goal, digits, guard_bits), Plan.new(x, goal, digits, guard_bits + 64))
+}
 
-  // At a tiny argument, one order is worth far more than 64 bits.
+// Raises the finer plan where it doesn't differ from the coarse one. That happens at a tiny
+// argument, where one order is worth far more than 64 bits.
+pub fn Plans.of(coarse: Plan, finer: Plan) -> Plans {
   fine = Plan {
     start_order: max(finer.start_order, coarse.start_order + 1),
     precision: max(finer.precision, coarse.precision + 1),

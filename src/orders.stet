@@ -1,0 +1,56 @@
+// Works out a run of consecutive orders at one argument.
+import big { Integer }
+import ./argument { Argument }
+import ./fixed { Digits, Fixed, power_of_ten }
+import ./plan { Plans }
+import ./run { Run }
+import ./settling { Attempts, NotSettled }
+import ./sweep { Ratio }
+
+// The orders from `first` to `first + count - 1`, and how many decimal places each should have.
+pub data Request { first: Size, count: Size, digits: Digits }
+
+pub fn evaluate(x: Argument, request: Request, attempts: Attempts) -> List<Fixed> fails NotSettled {
+  if request.count == 0 { return [] }
+
+  // The recurrence divides by x.
+  if x.numerator.is_zero() { return at_zero(request) }
+
+  distance = Ratio { numerator: x.numerator.magnitude, denominator: x.denominator }
+  var numbers = settling.settle(attempts, guard_bits => {
+    compare_runs(distance, request, Plans.new(distance, :values, request.digits, guard_bits))
+  })
+
+  if x.numerator.negative { reflect(edit numbers, request) }
+  numbers
+}
+
+fn at_zero(request: Request) -> List<Fixed> {
+  List.filled_by(request.count, i => {
+    units = if request.first + i == 0 { power_of_ten(request.digits) } else { Integer.from_int(0) }
+    Fixed { units, digits: request.digits }
+  })
+}
+
+// Turns the numbers at x into those at -x, where the odd orders change sign.
+fn reflect(edit numbers: [Fixed], request: Request) {
+  for i, edit number in numbers {
+    if (request.first + i) % 2 == 1 { number.units = number.units.neg() }
+  }
+}
+
+// Returns the numbers if both runs give the same ones. The runs go side by side, so that neither
+// has to store its own.
+fn compare_runs(x: Ratio, request: Request, plans: Plans) -> List<Fixed>? {
+  highest_order = request.first + request.count - 1
+  var coarse = Run.new(x, highest_order, request.digits, plans.coarse)
+  var fine = Run.new(x, highest_order, request.digits, plans.fine)
+  var numbers = List<Fixed>()
+  for order in reverse request.first..=highest_order {
+    units = try settling.agreed(coarse.read(order), fine.read(order))
+    numbers.push(Fixed { units, digits: request.digits })
+  }
+
+  numbers.reverse()
+  numbers
+}

@@ -1,0 +1,13 @@
+import big { Nat }
+import ./plan { Plan }
+
+const ten = Ratio { numerator: Nat { limbs: [10] }, denominator: Nat { limbs: [1] } }
+
+test "nothing is returned if a run starts too low, or has too few words" {
+  request = Request { first: 0, count: 5, digits: 60 }
+  sound = Plans.new(ten, :values, 60, 32)
+  expect compare_runs(ten, request, sound) is not none
+
+  spoiled = each(Plan { ..sound.coarse, start_order: 40 }, Plan { ..sound.coarse, precision: 3 })
+  expect compare_runs(ten, request, Plans.of(spoiled, sound.fine)) is none
+}
