@@ -33,5 +33,16 @@ pub fn values(
   first: Order = 0,
   attempts: Attempts = default_attempts,
 ) -> List<Fixed> fails NotSettled {
-  orders.evaluate(x, Request { first, count, digits }, attempts)
+  orders.evaluate(x, Request { quantity: :value, first, count, digits }, attempts)
+}
+
+// Returns the derivative J'(x) for the same orders as `values`.
+pub fn slopes(
+  x: Argument,
+  count: Count,
+  digits: Digits,
+  first: Order = 0,
+  attempts: Attempts = default_attempts,
+) -> List<Fixed> fails NotSettled {
+  orders.evaluate(x, Request { quantity: :slope, first, count, digits }, attempts)
 }

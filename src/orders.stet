@@ -3,12 +3,12 @@ import big { Integer }
 import ./argument { Argument }
 import ./fixed { Digits, Fixed, power_of_ten }
 import ./plan { Plans }
-import ./run { Run }
+import ./run { Quantity, Run }
 import ./settling { Attempts, NotSettled }
 import ./sweep { Ratio }
 
 // The orders from `first` to `first + count - 1`, and how many decimal places each should have.
-pub data Request { first: Size, count: Size, digits: Digits }
+pub data Request { quantity: Quantity, first: Size, count: Size, digits: Digits }
 
 pub fn evaluate(x: Argument, request: Request, attempts: Attempts) -> List<Fixed> fails NotSettled {
   if request.count == 0 { return [] }
@@ -27,15 +27,31 @@ pub fn evaluate(x: Argument, request: Request, attempts: Attempts) -> List<Fixed
 
 fn at_zero(request: Request) -> List<Fixed> {
   List.filled_by(request.count, i => {
-    units = if request.first + i == 0 { power_of_ten(request.digits) } else { Integer.from_int(0) }
-    Fixed { units, digits: request.digits }
+    Fixed {
+      units: units_at_zero(request.quantity, request.first + i, request.digits),
+      digits: request.digits,
+    }
   })
 }
 
-// Turns the numbers at x into those at -x, where the odd orders change sign.
+fn units_at_zero(quantity: Quantity, order: Size, digits: Digits) -> Integer {
+  match (quantity, order) {
+    (:value, 0) => power_of_ten(digits)
+    // This is a half. With no decimal places it rounds to 0, as the slopes on both sides of it do.
+    (:slope, 1) => power_of_ten(digits).shr(1)
+    else => Integer.from_int(0)
+  }
+}
+
+// Turns the numbers at x into those at -x, where odd values and even slopes change sign.
 fn reflect(edit numbers: [Fixed], request: Request) {
+  flipped_parity = match request.quantity {
+    :value => 1
+    :slope => 0
+  }
+
   for i, edit number in numbers {
-    if (request.first + i) % 2 == 1 { number.units = number.units.neg() }
+    if (request.first + i) % 2 == flipped_parity { number.units = number.units.neg() }
   }
 }
 
@@ -43,8 +59,8 @@ fn reflect(edit numbers: [Fixed], request: Request) {
 // has to store its own.
 fn compare_runs(x: Ratio, request: Request, plans: Plans) -> List<Fixed>? {
   highest_order = request.first + request.count - 1
-  var coarse = Run.new(x, highest_order, request.digits, plans.coarse)
-  var fine = Run.new(x, highest_order, request.digits, plans.fine)
+  var coarse = Run.new(x, request.quantity, highest_order, request.digits, plans.coarse)
+  var fine = Run.new(x, request.quantity, highest_order, request.digits, plans.fine)
   var numbers = List<Fixed>()
   for order in reverse request.first..=highest_order {
     units = try settling.agreed(coarse.read(order), fine.read(order))

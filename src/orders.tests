@@ -4,7 +4,7 @@ import ./plan { Plan }
 const ten = Ratio { numerator: Nat { limbs: [10] }, denominator: Nat { limbs: [1] } }
 
 test "nothing is returned if a run starts too low, or has too few words" {
-  request = Request { first: 0, count: 5, digits: 60 }
+  request = Request { quantity: each(Quantity.all), first: 0, count: 5, digits: 60 }
   sound = Plans.new(ten, :values, 60, 32)
   expect compare_runs(ten, request, sound) is not none
 

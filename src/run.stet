@@ -11,10 +11,19 @@ import ./rounding
 import ./sweep { Ratio, Sweep }
 import ./words
 
-// The sweep's values are in units of the last digit.
-pub type Run { plan: Plan, sweep: Sweep }
+pub type Quantity = value | slope
 
-pub fn Run.new(x: Ratio, highest_order: Size, digits: Digits, plan: Plan) -> Run {
+// The sweep's values are in units of the last digit. For slopes they're halved too, since
+// J'(k) = J(k-1) / 2 - J(k+1) / 2, and `difference` is the space to work that out in.
+pub type Run { quantity: Quantity, plan: Plan, sweep: Sweep, difference: List<u64> }
+
+pub fn Run.new(
+  x: Ratio,
+  quantity: Quantity,
+  highest_order: Size,
+  digits: Digits,
+  plan: Plan,
+) -> Run {
   var sweep = Sweep.new(x, plan.start_order, plan.precision)
   var even_sum = List.filled(sweep.current.size, u64(0))
   descend_and_sum(edit sweep, highest_order, edit even_sum)
@@ -24,10 +33,11 @@ pub fn Run.new(x: Ratio, highest_order: Size, digits: Digits, plan: Plan) -> Run
 
   // The shift gives the quotient at least as many words as the values have.
   shift = total.magnitude.limbs.size + plan.precision
-  factor = power_of_ten(digits).shl(64 * shift).div_rounded(total, :down)
+  halvings = Int(quantity is :slope)
+  factor = power_of_ten(digits).shl(64 * shift - halvings).div_rounded(total, :down)
     else panic("the total is at least as large as any value")
   replay.scale(factor, -shift - sweep.exponent)
-  Run { plan, sweep: replay }
+  Run { quantity, plan, sweep: replay, difference: List.filled(even_sum.size, u64(0)) }
 }
 
 // Goes down to an order, and adds up the values at the even orders that it leaves behind.
@@ -39,12 +49,22 @@ fn descend_and_sum(edit sweep: Sweep, order: Size, edit even_sum: [u64]) {
   }
 }
 
-// Returns the value at an order in units of the last digit, or none if it's too near a tie to
+// Returns the quantity at an order in units of the last digit, or none if it's too near a tie to
 // round. Orders have to be read from the highest down.
 pub fn Run.read(edit self, order: Size) -> Integer? {
   // The run starts where J is too small to reach even the guard bits.
   if order > @plan.start_order { return Nat.zero().to_integer() }
 
-  @sweep.descend_to(order)
-  rounding.nearest(@sweep.current, -@sweep.exponent, @plan.guard_bits)
+  match @quantity {
+    :value => {
+      @sweep.descend_to(order)
+      rounding.nearest(@sweep.current, -@sweep.exponent, @plan.guard_bits)
+    }
+    :slope => {
+      @sweep.descend_to(order - 1)
+      @difference.copy_from(@sweep.current)
+      words.subtract(edit @difference, @sweep.two_above)
+      rounding.nearest(@difference, -@sweep.exponent, @plan.guard_bits)
+    }
+  }
 }
