@@ -10,6 +10,7 @@ pub module
 import ./src/argument
 import ./src/fixed
 import ./src/orders { Request }
+import ./src/roots
 import ./src/settling
 
 pub type Argument = argument.Argument
@@ -21,6 +22,7 @@ pub type NotSettled = settling.NotSettled
 
 pub type Order = Int where 0 <= it <= fixed.limit
 pub type Count = Int where 0 <= it <= fixed.limit
+pub type ZeroNumber = Int where 1 <= it <= fixed.limit
 
 // This many settle any number that isn't within about 10^-1200 of a last digit from a tie.
 pub const default_attempts = 8
@@ -45,4 +47,19 @@ pub fn slopes(
   attempts: Attempts = default_attempts,
 ) -> List<Fixed> fails NotSettled {
   orders.evaluate(x, Request { quantity: :slope, first, count, digits }, attempts)
+}
+
+// Returns `count` consecutive positive zeros of J_order, rounded to `digits` decimal places.
+// They're numbered from 1 in rising order, and `first` is the number of the first one that's
+// wanted.
+pub fn zeros(
+  order: Order,
+  count: Count,
+  digits: Digits,
+  first: ZeroNumber = 1,
+  attempts: Attempts = default_attempts,
+) -> List<Fixed> fails NotSettled {
+  var found = List<Fixed>()
+  for index in first..first + count { found.push(roots.zero(order, index, digits, attempts)) }
+  found
 }

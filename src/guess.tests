@@ -1,0 +1,28 @@
+// Each row has an order, an index, that zero and the next one, from mpmath.
+test "a guess is within a fiftieth of the gap to the next zero" {
+  for (order, index, true_zero, next) in [
+    (0, 1, 2.4048, 5.5201),
+    (0, 2, 5.5201, 8.6537),
+    (0, 1000, 3140.8073, 3143.9489),
+    (1, 1, 3.8317, 7.0156),
+    (5, 3, 15.7002, 18.9801),
+    (30, 1, 36.0983, 41.0928),
+    (30, 40, 169.3386, 172.5297),
+    (200, 1, 211.0292, 219.5141),
+    (200, 2, 219.5141, 226.6075),
+  ] {
+    expect (zero(order, index) - true_zero).abs() < (next - true_zero) / 50.0
+  }
+}
+
+// For a large order n, the first two zeros tend to n + 1.8557571 n^(1/3) and n + 3.2446076 n^(1/3).
+test "a guess is as good at the largest orders" {
+  order = 1 << each(20, 30, 40)
+  scale = F64(order).cbrt()
+  expect (zero(order, 1) - F64(order) - 1.8557571 * scale).abs() < 1.3888505 * scale / 50.0
+}
+
+// For a large index s, the zeros tend to (s + n/2 - 1/4) pi.
+test "a guess is as good at the largest index" {
+  expect (zero(4, 1 << 40) - (F64(1 << 40) + 1.75) * pi).abs() < pi / 50.0
+}

@@ -1,0 +1,60 @@
+import bessel { Argument, Fixed }
+import big { Integer }
+import ./series
+
+fn printed(numbers: [Fixed]) -> Text { numbers.map(number => "{number}").join(" ") }
+
+test "the first zeros are those of Abramowitz and Stegun's table 9.5" {
+  expect printed(bessel.zeros(0, 3, 10)) == "2.4048255577 5.5200781103 8.6537279129"
+  expect printed(bessel.zeros(1, 3, 5)) == "3.83171 7.01559 10.17347"
+  expect printed(bessel.zeros(0, 2, 10, first: 19)) == "58.9069839261 62.0484691902"
+  expect printed(bessel.zeros(0, 4, 0)) == "2 6 9 12"
+}
+
+test "asking for no zeros gives none" { expect bessel.zeros(3, 0, 10).is_empty() }
+
+type Low = Int where 0 <= it <= 60
+type Places = Int where 0 <= it <= 120
+
+// J starts out positive, so it falls through its odd zeros and rises through its even ones.
+test "the power series changes sign within half a digit of a zero" (
+  order: Low,
+  skipped: Low,
+  digits: Places,
+) {
+  zero = bessel.zeros(order, 1, digits, first: skipped + 1, attempts: 1)[0]
+  halves = Integer.from_int(10).pow(digits).mul_int(2)
+  (below, above) = (zero.units.mul_int(2).sub_int(1), zero.units.mul_int(2).add_int(1))
+  sign_below = if skipped % 2 == 0 { 1 } else { -1 }
+  expect series.value(order, below, halves, digits + 30).sign() == sign_below
+  expect series.value(order, above, halves, digits + 30).sign() == -sign_below
+}
+
+// Zeros are more than 3 apart, so a scan in steps of 1 meets each of them alone.
+test "no zero is skipped or repeated" {
+  order = each(0, 1, 7, 150)
+  zeros = bessel.zeros(order, 20, 6).map(zero => zero.to_float())
+  var crossed = 0, sign = 1
+  for x in order + 1..400 {
+    next = bessel.values(Argument.from_int(x), 1, 20, first: order)[0].units.sign()
+    if next == sign { continue }
+
+    expect F64(x - 1) < zeros[crossed] < F64(x)
+    (crossed, sign) = (crossed + 1, next)
+    if crossed == zeros.size { break }
+  }
+
+  expect crossed == 20
+}
+
+test "the zeros of neighboring orders take turns" (order: u16) {
+  lower = bessel.zeros(order, 4, 8).map(zero => zero.to_float())
+  upper = bessel.zeros(Int(order) + 1, 3, 8).map(zero => zero.to_float())
+  for i in 0..3 { expect lower[i] < upper[i] < lower[i + 1] }
+}
+
+test "J is zero at a zero, to as many digits" {
+  (order, digits) = (each(0, 9), each(15, 400))
+  x = Argument.from_fixed(bessel.zeros(order, 1, digits, first: 4)[0])
+  expect bessel.values(x, 1, digits, first: order)[0].units.is_zero()
+}
