@@ -1,0 +1,47 @@
+// Times the package, from everyday sizes up to large ones.
+import bessel { Argument, Fixed, NotSettled }
+
+const min_time = 300ms
+
+fn time(name: Str, work: fn() -> List<Fixed> fails NotSettled) {
+  start = Clock.monotonic()
+  var calls = 0, numbers = 0
+  while calls == 0 or Clock.monotonic() - start < min_time {
+    numbers += work().size
+    calls += 1
+  }
+
+  each_call = (Clock.monotonic() - start) / calls
+  Console.print("{name.pad_end(52)} {"{each_call}".pad_start(12)} for {numbers / calls}")
+}
+
+fn time_values(label: Str, x: Argument, count: Size, digits: Size) {
+  time("values at {label}, {digits} digits", () => bessel.values(x, count, digits))
+}
+
+fn time_zeros(order: Size, count: Size, digits: Size) {
+  time("zeros of order {order}, {digits} digits", () => bessel.zeros(order, count, digits))
+}
+
+fn main() {
+  short = Argument.parse("12.345")
+  for digits in [15, 50, 100, 150, 200, 1_000, 10_000] {
+    time_values("12.345", short, 50, digits)
+  }
+
+  for digits in [1_000, 10_000] {
+    long = Argument.parse("12." + "345".repeat(digits / 3))
+    time_values("an argument as long", long, 50, digits)
+  }
+
+  time_values("1000000", Argument.from_int(1_000_000), 1, 30)
+  time_values("1000000", Argument.from_int(1_000_000), 1_000_000, 30)
+  time_values("10000", Argument.from_int(10_000), 10_000, 1_000)
+  time("slopes at 12.345, 15 digits", () => bessel.slopes(short, 50, 15))
+
+  time_zeros(0, 20, 15)
+  time_zeros(0, 1_000, 30)
+  time_zeros(1_000_000, 10, 30)
+  time_zeros(0, 1, 1_000)
+  time_zeros(0, 1, 10_000)
+}
