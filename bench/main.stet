@@ -25,9 +25,7 @@ fn time_zeros(order: Size, count: Size, digits: Size) {
 
 fn main() {
   short = Argument.parse("12.345")
-  for digits in [15, 50, 100, 150, 200, 1_000, 10_000] {
-    time_values("12.345", short, 50, digits)
-  }
+  for digits in [15, 50, 100, 150, 200, 1_000, 10_000] { time_values("12.345", short, 50, digits) }
 
   for digits in [1_000, 10_000] {
     long = Argument.parse("12." + "345".repeat(digits / 3))

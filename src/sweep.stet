@@ -6,7 +6,7 @@ import big { Integer, Nat }
 import ./words { Divisor }
 
 // From this precision up, dividing by a word takes less time than multiplying by a long fraction.
-const min_words_to_divide = 12
+const min_words_to_divide = 8
 
 // A positive argument.
 pub data Ratio { numerator: Nat, denominator: Nat }
@@ -70,19 +70,38 @@ pub fn Sweep.new(x: Ratio, start_order: Size, precision: Size) -> Sweep {
 // from order 0 to order -1.
 pub fn Sweep.step(edit self) -> Size {
   require @order >= 0
-  claim never allocates
 
+  // Everyday precisions each get their own copy of the step, with its loops unrolled.
+  is_usual = @coefficient.point == @precision - 1 and @coefficient.factor.size == @precision
+  match @precision {
+    3 if is_usual => @step_with_sizes(3, 3, 2)
+    4 if is_usual => @step_with_sizes(4, 4, 3)
+    5 if is_usual => @step_with_sizes(5, 5, 4)
+    6 if is_usual => @step_with_sizes(6, 6, 5)
+    7 if is_usual => @step_with_sizes(7, 7, 6)
+    else => @step_with_sizes(@precision, @coefficient.factor.size, @coefficient.point)
+  }
+}
+
+inline fn Sweep.step_with_sizes(
+  edit self,
+  precision: Size,
+  factor_size: Size,
+  point: Size,
+) -> Size {
   // The oldest value is overwritten with the new one, and the three then change places.
-  words.multiply(edit @two_above, @current[..@precision], @coefficient.factor, @coefficient.point)
-  if @coefficient.divisor is some(divisor) { words.divide(edit @two_above, divisor) }
-  words.subtract(edit @two_above, @above)
+  size = precision + factor_size - point
+  edit next = @two_above[..size]
+  edit factor = @coefficient.factor[..factor_size]
+  words.multiply(edit next, @current[..precision], factor, point)
+  if @coefficient.divisor is some(divisor) { words.divide(edit next, divisor) }
+  words.subtract(edit next, @above[..size])
+  words.subtract(edit factor, @coefficient.decrement[..factor_size])
+  excess = words.excess(next, precision)
   swap(edit @two_above, edit @above)
   swap(edit @above, edit @current)
-
-  words.subtract(edit @coefficient.factor, @coefficient.decrement)
   @order -= 1
 
-  excess = words.excess(@current, @precision)
   if excess > 0 {
     words.drop_words(edit @current, excess)
     words.drop_words(edit @above, excess)

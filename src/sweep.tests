@@ -29,7 +29,7 @@ fn follows_exact_recurrence(x: Ratio, start_order: Size, precision: Size) -> Boo
 
 test "a sweep follows the exact recurrence, by either kind of coefficient" {
   x = each(ratio(1, 1), ratio(97, 4), ratio(3, 1_000_000), ratio(u64.max_value(), 1 << 59))
-  expect follows_exact_recurrence(x, 60, each(2, 3, min_words_to_divide - 1, min_words_to_divide))
+  expect follows_exact_recurrence(x, 60, each(2..=12))
 }
 
 test "a sweep follows the exact recurrence where one step grows by several words" {

@@ -62,14 +62,27 @@ test "a number reads as zeros below its end, and as its sign above" {
   expect word_at(number[..1], 1) == 0
 }
 
+fn is_close_product(number: [u64], factor: [u64], point: Size) -> Bool {
+  var product = List.filled(number.size + factor.size - point, u64(0xdead))
+  multiply(edit product, number, factor, point)
+  exact = signed(number).mul(unsigned(factor)).shr(64 * point)
+  exact.sub(signed(product)).to_int() is some(error) and 0 <= error <= 2 * point
+}
+
 test "a product is exact, or too low by at most twice the point" (left: Words, right: Words) {
-  (number, factor) = (bits_of(left), bits_of(right))
-  for point in 0..min(number.size, factor.size) {
-    var product = List.filled(number.size + factor.size - point, u64(0xdead))
-    multiply(edit product, number, factor, point)
-    exact = signed(number).mul(unsigned(factor)).shr(64 * point)
-    expect exact.sub(signed(product)).to_int() is some(error) and 0 <= error <= 2 * point
+  for point in 0..min(left.size, right.size) {
+    expect is_close_product(bits_of(left), bits_of(right), point)
   }
+}
+
+test "a long product is within the same error, by rows or by the library" (
+  left: Words,
+  right: Words,
+) {
+  point = min_words_for_library - each(0, 1)
+  number = List.filled_by(point + 1, i => left[i % left.size].bits())
+  factor = List.filled_by(point + each(1, 3), i => right[i % right.size].bits())
+  expect is_close_product(number, factor, point)
 }
 
 test "a quotient is rounded down" (words: Words, word: Word, shift: Shift) {
