@@ -1,0 +1,61 @@
+// Checks large arguments, orders and counts of digits against mpmath's answers, and then some whole
+// runs that are too long to store.
+import bessel { Argument, Fixed }
+import big { Integer }
+
+const cases: Str = embed "reference/cases.txt"
+
+fn number(text: Str) -> Int { text.to_int() else panic("cases.txt has a bad number") }
+
+fn matches_reference(line: Str) -> Bool {
+  [kind, first, second, places, units] = line.words().list() else panic("cases.txt has a bad line")
+  digits = number(places)
+  found = match kind {
+    "value" => bessel.values(Argument.parse(first), 1, digits, first: number(second))
+    "slope" => bessel.slopes(Argument.parse(first), 1, digits, first: number(second))
+    "zero" => bessel.zeros(number(first), 1, digits, first: number(second))
+    else => panic("cases.txt has a bad kind")
+  }
+
+  "{found[0].units}" == units
+}
+
+// J0² + 2 J1² + 2 J2² + … is 1. The package normalizes by a different sum.
+fn squares_add_up(x: Int, count: Size, digits: Size) -> Bool {
+  var sum = Integer.from_int(0)
+  for order, value in bessel.values(Argument.from_int(x), count, digits) {
+    sum = sum.add(value.units.mul(value.units).mul_int(if order == 0 { 1 } else { 2 }))
+  }
+
+  // The rounding errors add up to a standard deviation of under one last digit.
+  unit = Integer.from_int(10).pow(digits)
+  sum.sub(unit.mul(unit)).abs().compare(unit.mul_int(5)) < 0
+}
+
+// The gaps between the zeros of an order above 0 shrink toward pi.
+fn gaps_shrink(zeros: [Fixed]) -> Bool {
+  gaps = List.filled_by(zeros.size - 1, i => zeros[i + 1].units.sub(zeros[i].units))
+  for i in 1..gaps.size {
+    if gaps[i].compare(gaps[i - 1]) >= 0 { return false }
+  }
+
+  true
+}
+
+fn report(name: Str, has_passed: Bool) -> Size {
+  Console.print("{if has_passed { "ok" } else { "WRONG" }}: {name}")
+  Int(not has_passed)
+}
+
+fn main() -> u8 {
+  var wrong = 0
+  for line in cases.lines() {
+    wrong += report(line.first_bytes(60), matches_reference(line))
+  }
+
+  wrong += report("a million orders", squares_add_up(1_000_000, 1_002_000, 30))
+  wrong += report("a run to 1,000 digits", squares_add_up(2_000, 4_000, 1_000))
+  wrong += report("1,000 zeros", gaps_shrink(bessel.zeros(2, 1_000, 30)))
+  wrong += report("zeros of order a billion", gaps_shrink(bessel.zeros(1_000_000_000, 50, 30)))
+  u8(wrong > 0)
+}

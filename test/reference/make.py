@@ -1,0 +1,42 @@
+"""Prints cases.txt, which holds mpmath's answers for test/large.stet.
+
+Each line is `value X ORDER DIGITS UNITS`, the same for `slope`, or `zero ORDER NUMBER DIGITS UNITS`,
+where UNITS is the answer times 10^DIGITS.
+"""
+import sys
+
+from mpmath import besselj, besseljzero, findroot, mp, mpf, nint
+
+sys.set_int_max_str_digits(0)
+
+LONG = "3." + "142857" * 500
+CASES = [
+    ("value", "10000000", 0, 30),
+    ("value", "-1000000.125", 7, 100),
+    ("slope", "1000000.125", 2, 40),
+    ("value", "5000", 4990, 60),
+    ("slope", "5000", 5200, 60),
+    ("value", "1", 1000, 3000),
+    ("value", "1e-300", 3, 1000),
+    ("value", "12.345", 5, 10000),
+    ("slope", LONG, 1, 3000),
+    ("zero", "0", 1, 3000),
+    ("zero", "0", 1000000, 40),
+    ("zero", "3", 5000, 200),
+    ("zero", "200", 1, 50),
+    ("zero", "200", 77, 50),
+]
+
+
+def answer(kind, first, second, digits):
+    if kind != "zero":
+        return besselj(second, mpf(first), derivative=int(kind == "slope"), maxprec=100000)
+    with mp.workdps(30):
+        rough = besseljzero(int(first), second)
+    return findroot(lambda x: besselj(int(first), x), (rough, rough + mpf("1e-20")))
+
+
+for kind, first, second, digits in CASES:
+    mp.dps = digits + 60
+    units = int(nint(answer(kind, first, second, digits) * mpf(10) ** digits))
+    print(kind, first, second, digits, units)
