@@ -7,8 +7,9 @@
 
 pub module
 
+import big
 import ./src/argument
-import ./src/fixed
+import ./src/fixed { has_shape }
 import ./src/orders { Request }
 import ./src/roots
 import ./src/settling
@@ -35,6 +36,15 @@ pub fn values(
   first: Order = 0,
   attempts: Attempts = default_attempts,
 ) -> List<Fixed> fails NotSettled {
+  claim if succeeds { has_shape(result, count, digits) }
+
+  // At zero, order zero is exactly one and every higher order is exactly zero.
+  claim if x.numerator.value() == 0 {
+    succeeds and every i in 0..count {
+      result[i].units.value() == if first + i == 0 { big.power(10, digits) } else { 0 }
+    }
+  }
+
   orders.evaluate(x, Request { quantity: :value, first, count, digits }, attempts)
 }
 
@@ -46,6 +56,8 @@ pub fn slopes(
   first: Order = 0,
   attempts: Attempts = default_attempts,
 ) -> List<Fixed> fails NotSettled {
+  claim if succeeds { has_shape(result, count, digits) }
+
   orders.evaluate(x, Request { quantity: :slope, first, count, digits }, attempts)
 }
 
@@ -59,6 +71,8 @@ pub fn zeros(
   first: ZeroNumber = 1,
   attempts: Attempts = default_attempts,
 ) -> List<Fixed> fails NotSettled {
+  claim if succeeds { has_shape(result, count, digits) }
+
   var found = List<Fixed>()
   for index in first..first + count { found.push(roots.zero(order, index, digits, attempts)) }
   found

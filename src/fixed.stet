@@ -28,4 +28,13 @@ pub fn Fixed.to_float(self) -> F64 {
   @units.divide_to_float(power_of_ten(@digits)) else F64.infinity() * F64(@units.sign())
 }
 
-pub fn power_of_ten(exponent: Size) -> Integer { Integer.from_int(10).pow(exponent) }
+pub fn power_of_ten(exponent: Size) -> Integer {
+  claim result.value() == big.power(10, exponent)
+
+  Integer.from_int(10).pow(exponent)
+}
+
+// Says whether there are `count` numbers, each with this many decimal places.
+pub spec fn has_shape(numbers: [Fixed], count: Int, digits: Int) -> Bool {
+  numbers.size == count and every number in numbers { number.digits == digits }
+}

@@ -1,7 +1,7 @@
 // Works out a run of consecutive orders at one argument.
 import big { Integer }
 import ./argument { Argument }
-import ./fixed { Digits, Fixed, power_of_ten }
+import ./fixed { Digits, Fixed, has_shape, power_of_ten }
 import ./plan { Plans }
 import ./run { Quantity, Run }
 import ./settling { Attempts, NotSettled }
@@ -11,6 +11,13 @@ import ./sweep { Ratio }
 pub data Request { quantity: Quantity, first: Size, count: Size, digits: Digits }
 
 pub fn evaluate(x: Argument, request: Request, attempts: Attempts) -> List<Fixed> fails NotSettled {
+  claim if succeeds { has_shape(result, request.count, request.digits) }
+  claim if x.numerator.value() == 0 {
+    succeeds and every i in 0..request.count {
+      result[i].units == units_at_zero(request.quantity, request.first + i, request.digits)
+    }
+  }
+
   if request.count == 0 { return [] }
 
   // The recurrence divides by x.
@@ -58,6 +65,8 @@ fn reflect(edit numbers: [Fixed], request: Request) {
 // Returns the numbers if both runs give the same ones. The runs go side by side, so that neither
 // has to store its own.
 fn compare_runs(x: Ratio, request: Request, plans: Plans) -> List<Fixed>? {
+  claim if result is some(numbers) { has_shape(numbers, request.count, request.digits) }
+
   highest_order = request.first + request.count - 1
   var coarse = Run.new(x, request.quantity, highest_order, request.digits, plans.coarse)
   var fine = Run.new(x, request.quantity, highest_order, request.digits, plans.fine)
