@@ -2,7 +2,7 @@
 import big { Integer }
 import ./argument { Argument }
 import ./fixed { Digits, Fixed, has_shape, power_of_ten }
-import ./plan { Plans }
+import ./plan { Plan, Plans }
 import ./run { Quantity, Run }
 import ./settling { Attempts, NotSettled }
 import ./sweep { Ratio }
@@ -16,6 +16,14 @@ pub fn evaluate(x: Argument, request: Request, attempts: Attempts) -> List<Fixed
     succeeds and every i in 0..request.count {
       result[i].units == units_at_zero(request.quantity, request.first + i, request.digits)
     }
+  }
+
+  // Away from zero, the numbers are those that two runs agreed on, but for the signs at a negative
+  // x.
+  claim if succeeds and request.count > 0 and x.numerator.value() != 0 {
+    last compare_runs returned some(agreed)
+      and (x.numerator.negative or result == agreed)
+      and every i in 0..request.count { result[i].units.magnitude == agreed[i].units.magnitude }
   }
 
   if request.count == 0 { return [] }
@@ -67,15 +75,32 @@ fn reflect(edit numbers: [Fixed], request: Request) {
 fn compare_runs(x: Ratio, request: Request, plans: Plans) -> List<Fixed>? {
   claim if result is some(numbers) { has_shape(numbers, request.count, request.digits) }
 
+  claim if result is some(numbers) {
+    every i in 0..request.count { both_read(plans, request.first + i, numbers[i].units) }
+  }
+
   highest_order = request.first + request.count - 1
   var coarse = Run.new(x, request.quantity, highest_order, request.digits, plans.coarse)
   var fine = Run.new(x, request.quantity, highest_order, request.digits, plans.fine)
   var numbers = List<Fixed>()
-  for order in reverse request.first..=highest_order {
+  for order in reverse request.first..highest_order + 1 {
+    invariant coarse.plan == plans.coarse and fine.plan == plans.fine
+    invariant numbers.size == highest_order + 1 - order
+    invariant every i, number in numbers { both_read(plans, highest_order - i, number.units) }
+
     units = try settling.agreed(coarse.read(order), fine.read(order))
     numbers.push(Fixed { units, digits: request.digits })
   }
 
   numbers.reverse()
   numbers
+}
+
+// Says whether a run to each of the two plans has read these units at this order.
+spec fn both_read(plans: Plans, order: Int, units: Integer) -> Bool {
+  was_read(plans.coarse, order, units) and was_read(plans.fine, order, units)
+}
+
+spec fn was_read(plan: Plan, order: Int, units: Integer) -> Bool {
+  any Run.read(run, at) returned found { run.plan == plan and at == order and found == units }
 }

@@ -1,5 +1,4 @@
 import big { Nat }
-import ./plan { Plan }
 
 const ten = Ratio { numerator: Nat { limbs: [10] }, denominator: Nat { limbs: [1] } }
 

@@ -17,6 +17,10 @@ data Estimate { scaled: Integer, point: Size }
 // Returns the `index`th positive zero of J_order, counting from 1.
 pub fn zero(order: Size, index: Size, digits: Digits, attempts: Attempts) -> Fixed
     fails NotSettled {
+  claim if succeeds {
+    last compare_runs returned some(agreed) and result.units == agreed
+  }
+
   start = Estimate {
     scaled: Integer.from_float(guess.zero(order, index).ldexp(64)) else panic("a guess is finite"),
     point: 1,
@@ -33,6 +37,10 @@ pub fn zero(order: Size, index: Size, digits: Digits, attempts: Attempts) -> Fix
 // Returns the zero if both runs give the same one. The fine run corrects the coarse run's answer,
 // so it also shows up one that hadn't converged.
 fn compare_runs(order: Size, rough: Estimate, digits: Digits, plans: Plans) -> Integer? {
+  claim if result is some(units) {
+    was_found(plans.coarse, order, digits, units) and was_found(plans.fine, order, digits, units)
+  }
+
   (coarse, _) = correct(order, rough, plans.coarse)
   (fine, _) = correct(order, coarse, plans.fine)
   settling.agreed(coarse.rounded(digits, plans.coarse), fine.rounded(digits, plans.fine))
@@ -88,4 +96,11 @@ fn Estimate.rounded(self, digits: Digits, plan: Plan) -> Integer? {
     @point,
     plan.guard_bits,
   )
+}
+
+// Says whether a correction to this plan has given an estimate that rounds to these units.
+spec fn was_found(plan: Plan, order: Int, digits: Digits, units: Integer) -> Bool {
+  any correct(at, _, used) returned found {
+    used == plan and at == order and found.0.rounded(digits, plan) == units
+  }
 }

@@ -15,7 +15,7 @@ pub type Quantity = value | slope
 
 // The sweep's values are in units of the last digit. For slopes they're halved too, since
 // J'(k) = J(k-1) / 2 - J(k+1) / 2, and `difference` is the space to work that out in.
-pub type Run { quantity: Quantity, plan: Plan, sweep: Sweep, difference: List<u64> }
+pub type Run { quantity: Quantity, pub readonly plan: Plan, sweep: Sweep, difference: List<u64> }
 
 pub fn Run.new(
   x: Ratio,
@@ -24,6 +24,8 @@ pub fn Run.new(
   digits: Digits,
   plan: Plan,
 ) -> Run {
+  claim result.plan == plan
+
   var sweep = Sweep.new(x, plan.start_order, plan.precision)
   var even_sum = List.filled(sweep.current.size, u64(0))
   descend_and_sum(edit sweep, highest_order, edit even_sum)
@@ -52,6 +54,8 @@ fn descend_and_sum(edit sweep: Sweep, order: Size, edit even_sum: [u64]) {
 // Returns the quantity at an order in units of the last digit, or none if it's too near a tie to
 // round. Orders have to be read from the highest down.
 pub fn Run.read(edit self, order: Size) -> Integer? {
+  claim @plan == old @plan
+
   // The run starts where J is too small to reach even the guard bits.
   if order > @plan.start_order { return Nat.zero().to_integer() }
 
