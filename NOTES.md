@@ -12,3 +12,13 @@
 4. I get just the orders or zeros that I asked for, in order, with none skipped or repeated.
 5. My argument is taken exactly as I gave it, or refused.
 6. However high the recurrence starts, it keeps only a few working values beyond my output.
+
+## Other rules
+- At zero, results are exact, so no runs are made. The slope of order one is a half there, and all the others are zero. With no decimal places, that half rounds to 0.
+- Zero itself is never listed as a zero, though every order above 0 vanishes there.
+- If one number of a call doesn't settle, the whole call fails, and none is returned.
+- A count of 0 gives an empty list.
+- An order, a count, a number of digits or of attempts (1 to 32) that's outside its type's range is the caller's mistake, and panics.
+- An argument's text is an optional sign, digits with an optional point, and an optional exponent from -9999 to 9999, with no spaces. Its digits may be any length.
+- A float is taken at its exact binary value, so the float 0.1 isn't quite a tenth.
+- A result that rounds to zero has no minus sign.
