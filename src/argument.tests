@@ -48,3 +48,5 @@ test "a printed result reads back as the same number" (units: i32, digits: u8) {
 test "a number may be longer than big's usual limit" {
   expect parsed("0.5" + "0".repeat(6000)) == "1/2"
 }
+
+expect "{InvalidArgument.too_large}" == "the argument isn't between -2^40 and 2^40"

@@ -58,3 +58,9 @@ test "J is zero at a zero, to as many digits" {
   x = Argument.from_fixed(bessel.zeros(order, 1, digits, first: 4)[0])
   expect bessel.values(x, 1, digits, first: order)[0].units.is_zero()
 }
+
+// The expected digits are from the first four terms of Olver's expansion, DLMF 10.21.40.
+test "the first zero of the highest order is right" {
+  expect printed(bessel.zeros(1 << 40, 1, 20)) == "1099511646929.77600658552527527794"
+  expect printed(bessel.zeros(1 << 40, 1, 0)) == "1099511646930"
+}
