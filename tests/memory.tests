@@ -1,0 +1,47 @@
+// However high the recurrence starts, a call keeps only a few working values beyond its output.
+import bessel { Argument, Fixed }
+import sim
+import tasks { Limits, StopReport }
+
+type Call = values | slopes | zeros
+
+// Returns three numbers, from a recurrence that starts above the order `height`.
+fn Call.make(self, height: Size, digits: Size, fraction: Str = "") -> List<Fixed> {
+  x = Argument.parse("{height}.{fraction}")
+  match self {
+    :values => bessel.values(x, 3, digits)
+    :slopes => bessel.slopes(x, 3, digits, first: height / 2)
+    :zeros => bessel.zeros(0, 3, digits, first: height / 3)
+  }
+}
+
+// The runtime only enforces a limit to within some tens of KB, so each call below takes enough
+// steps that keeping a little from each would use ten times this.
+const little_room = Limits { memory: 64 << 10 }
+
+test "a call of 100,000 steps needs little room" {
+  call = each(Call.all)
+  expect tasks.isolated(little_room, () => call.make(100_000, 15).size) == 3
+}
+
+// This is the one kind of step that allocates. Each of its numbers takes 1 KB.
+test "a call needs little room when its products are long enough to go to the library" {
+  call = each(Call.all)
+  expect tasks.isolated(little_room, () => call.make(30, 2_500, "7".repeat(30)).size) == 3
+}
+
+test "that room is too little for a call that does keep a number for each order" {
+  sim.allow_panics(1)
+  x = Argument.from_int(5_000)
+  expect tasks.isolated(little_room, () => bessel.values(x, 5_000, 15).size) fails StopReport {
+    reason: :memory,
+    ..,
+  }
+}
+
+test "at everyday precisions, a hundred times the steps ask the heap for little more" {
+  (call, digits) = (each(Call.all), each(15, 150))
+  short = sim.bytes_allocated(() => { _ = call.make(100, digits) })
+  long = sim.bytes_allocated(() => { _ = call.make(10_000, digits) })
+  expect long <= short * 5 / 4
+}
