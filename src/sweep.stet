@@ -3,10 +3,13 @@
 // It starts from a made-up pair of values at a high order. The part of that pair that isn't J dies
 // away on the way down, which leaves the true values times some unknown scale.
 import big { Integer, Nat }
-import ./words { Divisor }
+import ./words { Divisor, multiply_by_library, multiply_by_rows }
 
 // From this precision up, dividing by a word takes less time than multiplying by a long fraction.
 const min_words_to_divide = 8
+
+// From this size up, the library's whole product takes less time than half of one made row by row.
+const min_words_for_library = 128
 
 // A positive argument.
 pub data Ratio { numerator: Nat, denominator: Nat }
@@ -71,29 +74,37 @@ pub fn Sweep.new(x: Ratio, start_order: Size, precision: Size) -> Sweep {
 pub fn Sweep.step(edit self) -> Size {
   require @order >= 0
 
+  if @coefficient.point < min_words_for_library { return @step_in_place() }
+  @step_with(@precision, @coefficient.factor.size, @coefficient.point, multiply_by_library)
+}
+
+fn Sweep.step_in_place(edit self) -> Size {
+  claim never allocates
+
   // Everyday precisions each get their own copy of the step, with its loops unrolled.
   is_usual = @coefficient.point == @precision - 1 and @coefficient.factor.size == @precision
   match @precision {
-    3 if is_usual => @step_with_sizes(3, 3, 2)
-    4 if is_usual => @step_with_sizes(4, 4, 3)
-    5 if is_usual => @step_with_sizes(5, 5, 4)
-    6 if is_usual => @step_with_sizes(6, 6, 5)
-    7 if is_usual => @step_with_sizes(7, 7, 6)
-    else => @step_with_sizes(@precision, @coefficient.factor.size, @coefficient.point)
+    3 if is_usual => @step_with(3, 3, 2, multiply_by_rows)
+    4 if is_usual => @step_with(4, 4, 3, multiply_by_rows)
+    5 if is_usual => @step_with(5, 5, 4, multiply_by_rows)
+    6 if is_usual => @step_with(6, 6, 5, multiply_by_rows)
+    7 if is_usual => @step_with(7, 7, 6, multiply_by_rows)
+    else => @step_with(@precision, @coefficient.factor.size, @coefficient.point, multiply_by_rows)
   }
 }
 
-inline fn Sweep.step_with_sizes(
+inline fn Sweep.step_with(
   edit self,
   precision: Size,
   factor_size: Size,
   point: Size,
+  multiply: fn(edit [u64], [u64], [u64], Size),
 ) -> Size {
   // The oldest value is overwritten with the new one, and the three then change places.
   size = precision + factor_size - point
   edit next = @two_above[..size]
   edit factor = @coefficient.factor[..factor_size]
-  words.multiply(edit next, @current[..precision], factor, point)
+  multiply(edit next, @current[..precision], factor, point)
   if @coefficient.divisor is some(divisor) { words.divide(edit next, divisor) }
   words.subtract(edit next, @above[..size])
   words.subtract(edit factor, @coefficient.decrement[..factor_size])

@@ -39,7 +39,11 @@ test "a sweep follows the exact recurrence where one step grows by several words
 
 test "a sweep follows the exact recurrence at a long argument" {
   x = Ratio { numerator: Nat.from_u64(3).pow(200), denominator: Nat.from_u64(1).shl(313) }
-  expect follows_exact_recurrence(x, 50, each(3, 20))
+  expect follows_exact_recurrence(
+    x,
+    50,
+    each(3, 20, min_words_for_library, min_words_for_library + 1),
+  )
 }
 
 test "the working values stay the same size, however much they grow" {

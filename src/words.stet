@@ -3,9 +3,6 @@
 // without looking at signs.
 import big { Integer, Nat }
 
-// From this size up, the library's whole product takes less time than half of one made row by row.
-const min_words_for_library = 128
-
 // Returns the word that continues a number upward: all ones if it's negative, and else zero.
 pub inline fn sign_word(number: [u64]) -> u64 { 0 -% (number[number.size - 1] >> 63) }
 
@@ -56,28 +53,12 @@ pub fn drop_words(edit number: [u64], count: Size) {
 }
 
 // Sets `product` to `number * factor / 2^(64 point)`, for an unsigned factor. It's exact if the
-// point is 0, and may otherwise be too low by up to 2 * point.
-pub inline fn multiply(edit product: [u64], number: [u64], factor: [u64], point: Size) {
+// point is 0, and may otherwise be too low by up to 2 * point. That's because the part below the
+// point isn't worked out, which saves up to half the time.
+pub inline fn multiply_by_rows(edit product: [u64], number: [u64], factor: [u64], point: Size) {
   require point < number.size, point < factor.size
   require product.size == number.size + factor.size - point
 
-  if point >= min_words_for_library {
-    multiply_by_library(edit product, number, factor, point)
-  } else {
-    multiply_by_rows(edit product, number, factor, point)
-  }
-
-  // Those take a negative number to be 2^(64 size) more than it is.
-  if sign_word(number) != 0 { subtract(edit product[number.size - point..], factor) }
-}
-
-fn multiply_by_library(edit product: [u64], number: [u64], factor: [u64], point: Size) {
-  whole = Nat.from_limbs(number).mul(Nat.from_limbs(factor))
-  product.copy_from(whole.low_limbs(point + product.size)[point..])
-}
-
-// The part below the point isn't worked out, which saves up to half the time.
-inline fn multiply_by_rows(edit product: [u64], number: [u64], factor: [u64], point: Size) {
   kept = number.size - point
   product[..kept].fill(0)
   for j in 0..point {
@@ -89,6 +70,23 @@ inline fn multiply_by_rows(edit product: [u64], number: [u64], factor: [u64], po
   for j in point..factor.size {
     product[kept + j] = add_row(edit product[j - point..kept + j], number, factor[j], 0)
   }
+
+  correct_sign(edit product, number, factor, point)
+}
+
+// The same, to within the same error. It's faster for long numbers, but allocates.
+pub fn multiply_by_library(edit product: [u64], number: [u64], factor: [u64], point: Size) {
+  require point < number.size, point < factor.size
+  require product.size == number.size + factor.size - point
+
+  whole = Nat.from_limbs(number).mul(Nat.from_limbs(factor))
+  product.copy_from(whole.shr(64 * point).low_limbs(product.size))
+  correct_sign(edit product, number, factor, point)
+}
+
+// An unsigned product takes a negative number to be 2^(64 size) more than it is.
+inline fn correct_sign(edit product: [u64], number: [u64], factor: [u64], point: Size) {
+  if sign_word(number) != 0 { subtract(edit product[number.size - point..], factor) }
 }
 
 // Adds `number * word + carry` to `total`, all unsigned, and returns the word that's carried out.

@@ -63,10 +63,14 @@ test "a number reads as zeros below its end, and as its sign above" {
 }
 
 fn is_close_product(number: [u64], factor: [u64], point: Size) -> Bool {
-  var product = List.filled(number.size + factor.size - point, u64(0xdead))
-  multiply(edit product, number, factor, point)
+  var by_rows = List.filled(number.size + factor.size - point, u64(0xdead))
+  var by_library = copy by_rows
+  multiply_by_rows(edit by_rows, number, factor, point)
+  multiply_by_library(edit by_library, number, factor, point)
   exact = signed(number).mul(unsigned(factor)).shr(64 * point)
-  exact.sub(signed(product)).to_int() is some(error) and 0 <= error <= 2 * point
+  [by_rows, by_library].all(product => {
+    exact.sub(signed(product)).to_int() is some(error) and 0 <= error <= 2 * point
+  })
 }
 
 test "a product is exact, or too low by at most twice the point" (left: Words, right: Words) {
@@ -79,7 +83,7 @@ test "a long product is within the same error, by rows or by the library" (
   left: Words,
   right: Words,
 ) {
-  point = min_words_for_library - each(0, 1)
+  point = each(127, 128)
   number = List.filled_by(point + 1, i => left[i % left.size].bits())
   factor = List.filled_by(point + each(1, 3), i => right[i % right.size].bits())
   expect is_close_product(number, factor, point)
