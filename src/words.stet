@@ -3,8 +3,38 @@
 // without looking at signs.
 import big { Integer, Nat }
 
+part proofs/words
+
+// Returns 2^(64 position), or 1 if the position is negative.
+pub spec fn weight(position: Int) -> Int {
+  claim result > 0
+
+  big.place_value(2 * position)
+}
+
+pub spec fn unsigned_value(number: [u64]) -> Int {
+  claim 0 <= result < weight(number.size) by { big.value_upper_bound(number) }
+
+  big.limbs_value(number)
+}
+
+// Returns the integer that these words stand for in two's complement.
+pub spec fn value_of(number: [u64]) -> Int {
+  unsigned = unsigned_value(number)
+  if 2 * unsigned < weight(number.size) { unsigned } else { unsigned - weight(number.size) }
+}
+
+// Says whether an integer can be written in `size` words of two's complement.
+pub spec fn fits(value: Int, size: Int) -> Bool { -weight(size) <= 2 * value < weight(size) }
+
 // Returns the word that continues a number upward: all ones if it's negative, and else zero.
-pub inline fn sign_word(number: [u64]) -> u64 { 0 -% (number[number.size - 1] >> 63) }
+pub inline fn sign_word(number: [u64]) -> u64 {
+  require number.size > 0
+  claim result == if value_of(number) < 0 { u64.max_value() } else { 0 }
+
+  proof top_bit_is_sign(number)
+  0 -% (number[number.size - 1] >> 63)
+}
 
 // Returns a word of the number at any position. Those below its end are zero.
 pub inline fn word_at(number: [u64], position: Int) -> u64 {
@@ -28,18 +58,71 @@ pub inline fn excess(number: [u64], size: Size) -> Size {
 pub inline fn add(edit total: [u64], term: [u64]) {
   require term.size == total.size
 
+  spec sum = value_of(old total) + value_of(term)
+  claim if fits(sum, total.size) { value_of(total) == sum }
+
   var carry: u64 = 0
-  for i in 0..total.size { (total[i], carry) = add_with_carry(total[i], term[i], carry) }
+  for i in 0..total.size {
+    invariant carry <= 1 and total[i..] == (old total)[i..]
+    invariant unsigned_value(total[..i]) + weight(i) * carry
+      == unsigned_value((old total)[..i]) + unsigned_value(term[..i])
+
+    spec (before, carried) = (total, carry)
+    (total[i], carry) = add_with_carry(total[i], term[i], carry)
+    proof {
+      prove total[..i] == before[..i]
+      one_more_word(total, i)
+      one_more_word(old total, i)
+      one_more_word(term, i)
+      multiply_both_sides(
+        total[i] + (1 << 64) * carry,
+        (old total)[i] + term[i] + carried,
+        weight(i),
+      )
+    }
+  }
+
+  prove total[..total.size] == total
+    and (old total)[..total.size] == old total
+    and term[..total.size] == term
+  prove carry == 0 or carry == 1
 }
 
 // Subtracts numbers of the same size, and drops the last borrow.
 pub inline fn subtract(edit total: [u64], term: [u64]) {
   require term.size == total.size
 
+  spec difference = value_of(old total) - value_of(term)
+  spec unsigned = unsigned_value(old total) - unsigned_value(term)
+  claim if fits(difference, total.size) { value_of(total) == difference }
+  claim unsigned_value(total)
+    == if unsigned >= 0 { unsigned } else { unsigned + weight(total.size) }
+
   var carry: u64 = 1
   for i in 0..total.size {
+    invariant carry <= 1 and total[i..] == (old total)[i..]
+    invariant unsigned_value(total[..i]) + weight(i) * carry
+      == unsigned_value((old total)[..i]) - unsigned_value(term[..i]) + weight(i)
+
+    spec (before, carried) = (total, carry)
     (total[i], carry) = add_with_carry(total[i], ~term[i], carry)
+    proof {
+      prove total[..i] == before[..i]
+      one_more_word(total, i)
+      one_more_word(old total, i)
+      one_more_word(term, i)
+      multiply_both_sides(
+        total[i] + (1 << 64) * carry,
+        (old total)[i] - term[i] + (1 << 64) - 1 + carried,
+        weight(i),
+      )
+    }
   }
+
+  prove total[..total.size] == total
+    and (old total)[..total.size] == old total
+    and term[..total.size] == term
+  prove carry == 0 or carry == 1
 }
 
 // Divides by 2^(64 count), rounding down.
@@ -105,6 +188,10 @@ inline fn add_row(edit total: [u64], number: [u64], word: u64, carry: u64) -> u6
 }
 
 inline fn add_with_carry(a: u64, b: u64, carry: u64) -> (u64, u64) {
+  claim if carry <= 1 {
+    result.1 <= 1 and result.0 + (1 << 64) * result.1 == a + b + carry
+  }
+
   partial = a +% b
   sum = partial +% carry
   (sum, u64(partial < b) | u64(sum < carry))
@@ -148,32 +235,81 @@ inline fn Divisor.divide_pair(self, high: u64, low: u64) -> (u64, u64) {
   if remainder >= @shifted { (quotient +% 1, remainder -% @shifted) } else { (quotient, remainder) }
 }
 
-pub fn to_integer(number: [u64]) -> Integer { into_integer(copy number) }
+pub fn to_integer(number: [u64]) -> Integer {
+  require number.size > 0
+  claim result.value() == value_of(number)
+
+  into_integer(copy number)
+}
 
 pub fn into_integer(take number: List<u64>) -> Integer {
+  require number.size > 0
+  claim result.value() == value_of(old number)
+
   is_negative = sign_word(number) != 0
   if is_negative { negate(edit number) }
-  while number.last() == 0 { _ = number.pop() }
+  spec magnitude = unsigned_value(number)
+  while number.last() == 0 {
+    invariant unsigned_value(number) == magnitude
+
+    proof one_more_word(number, number.size - 1)
+    prove number[..number.size] == number
+    _ = number.pop()
+  }
+
   Integer.from_sign_and_magnitude(is_negative, Nat { limbs: number })
 }
 
 // Returns a number as `size` words, which must have room for its magnitude.
 pub fn from_integer(number: Integer, size: Size) -> List<u64> {
   require number.magnitude.limbs.size <= size
+  claim result.size == size
+  claim if fits(number.value(), size) { value_of(result) == number.value() }
 
-  var words = number.magnitude.low_limbs(size)
+  var words = from_nat(number.magnitude, size)
   if number.negative { negate(edit words) }
   words
 }
 
+// Returns an unsigned number as `size` words, which must have room for it.
+pub fn from_nat(number: Nat, size: Size) -> List<u64> {
+  require number.limbs.size <= size
+  claim result.size == size and unsigned_value(result) == number.value()
+
+  var words = List.filled(size, u64(0))
+  words[..number.limbs.size].copy_from(number.limbs)
+  proof {
+    split(words, number.limbs.size)
+    big.value_of_zeros(words[number.limbs.size..])
+    prove words[..number.limbs.size] == number.limbs
+  }
+
+  words
+}
+
 fn negate(edit number: [u64]) {
+  spec was = unsigned_value(old number)
+  claim unsigned_value(number) == if was == 0 { 0 } else { weight(number.size) - was }
+
   for edit word in number { word = ~word }
+  proof complement(old number, number)
   increment(edit number)
 }
 
+// Adds one, and drops the last carry.
 pub fn increment(edit number: [u64]) {
-  for edit word in number {
-    word = word +% 1
-    if word != 0 { return }
+  spec next = unsigned_value(old number) + 1
+  claim unsigned_value(number) == if next == weight(number.size) { 0 } else { next }
+
+  for i in 0..number.size {
+    invariant unsigned_value(number) + weight(i) == next
+
+    proof {
+      big.value_after_store(number, i, number[i] +% 1)
+      next_weight(i)
+    }
+
+    number[i] = number[i] +% 1
+    if number[i] != 0 { return }
   }
 }

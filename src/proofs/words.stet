@@ -1,0 +1,66 @@
+// Lemmas about numbers of several words.
+part of words
+
+pub proof fn weights_multiply(a: Int, b: Int) {
+  require a >= 0, b >= 0
+  claim weight(a + b) == weight(a) * weight(b)
+
+  big.place_value_of_sum(2 * a, 2 * b)
+}
+
+pub proof fn next_weight(count: Int) {
+  require count >= 0
+  claim weight(count + 1) == (1 << 64) * weight(count)
+
+  big.limb_place_value(count)
+}
+
+pub proof fn weights_grow(a: Int, b: Int) {
+  require 0 <= a <= b
+  claim weight(a) <= weight(b)
+  claim if a < b { (1 << 64) * weight(a) <= weight(b) }
+  decreases b
+
+  if a < b {
+    weights_grow(a, b - 1)
+    next_weight(b - 1)
+  }
+}
+
+proof fn split(number: [u64], at: Int) {
+  require 0 <= at <= number.size
+  claim unsigned_value(number)
+    == unsigned_value(number[..at]) + weight(at) * unsigned_value(number[at..])
+
+  big.value_of_concat(number[..at], number[at..])
+  prove number[..at] + number[at..] == number
+}
+
+proof fn one_more_word(number: [u64], at: Int) {
+  require 0 <= at < number.size
+  claim unsigned_value(number[..at + 1]) == unsigned_value(number[..at]) + weight(at) * number[at]
+  claim weight(at + 1) == (1 << 64) * weight(at)
+
+  big.prefix_value_step(number, at)
+  next_weight(at)
+}
+
+proof fn top_bit_is_sign(number: [u64]) {
+  require number.size > 0
+  claim (value_of(number) < 0) == (number[number.size - 1] >= 1 << 63)
+
+  top = number.size - 1
+  one_more_word(number, top)
+  prove number[..top + 1] == number
+  scaling_keeps_order(number[top], 1 << 63, weight(top))
+}
+
+proof fn complement(number: [u64], flipped: [u64]) {
+  require flipped.size == number.size, every i in 0..number.size { flipped[i] == ~number[i] }
+  claim unsigned_value(number) + unsigned_value(flipped) == weight(number.size) - 1
+
+  if number.size > 0 {
+    complement(number[1..], flipped[1..])
+    next_weight(number.size - 1)
+  }
+}
