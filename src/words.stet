@@ -27,6 +27,11 @@ pub spec fn value_of(number: [u64]) -> Int {
 // Says whether an integer can be written in `size` words of two's complement.
 pub spec fn fits(value: Int, size: Int) -> Bool { -weight(size) <= 2 * value < weight(size) }
 
+// Says whether `quotient` is `dividend / divisor`, rounded down.
+pub spec fn is_floor(quotient: Int, dividend: Int, divisor: Int) -> Bool {
+  quotient * divisor <= dividend < quotient * divisor + divisor
+}
+
 // Returns the word that continues a number upward: all ones if it's negative, and else zero.
 pub inline fn sign_word(number: [u64]) -> u64 {
   require number.size > 0
@@ -49,8 +54,20 @@ pub inline fn word_at(number: [u64], position: Int) -> u64 {
 
 // Returns how many words have to be dropped before the number fits in `size` words.
 pub inline fn excess(number: [u64], size: Size) -> Size {
+  require 1 <= size <= number.size
+  claim size + result <= number.size and fits(value_of(number), size + result)
+  claim result == 0 or not fits(value_of(number), size + result - 1)
+
   var needed = number.size
-  while needed > size and number[needed - 1] == sign_word(number[..needed - 1]) { needed -= 1 }
+  prove number[..needed] == number
+  while needed > size and number[needed - 1] == sign_word(number[..needed - 1]) {
+    invariant size <= needed <= number.size and value_of(number[..needed]) == value_of(number)
+
+    proof spare_top_word(number, needed)
+    needed -= 1
+  }
+
+  proof if needed > size { spare_top_word(number, needed) }
   needed - size
 }
 
@@ -128,11 +145,20 @@ pub inline fn subtract(edit total: [u64], term: [u64]) {
 // Divides by 2^(64 count), rounding down.
 pub fn drop_words(edit number: [u64], count: Size) {
   require count < number.size
+  claim is_floor(value_of(number), value_of(old number), weight(count))
 
   sign = sign_word(number)
   kept = number.size - count
   number.copy_items(count, 0, kept)
   number[kept..].fill(sign)
+  proof {
+    signed_split(old number, count)
+    top_bit_is_sign(old number)
+    top_bit_is_sign((old number)[count..])
+    prove number[..kept] == (old number)[count..]
+    sign_extension(number, kept, number.size)
+    prove number[..number.size] == number
+  }
 }
 
 // Sets `product` to `number * factor / 2^(64 point)`, for an unsigned factor. It's exact if the

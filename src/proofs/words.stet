@@ -64,3 +64,58 @@ proof fn complement(number: [u64], flipped: [u64]) {
     next_weight(number.size - 1)
   }
 }
+
+pub proof fn signed_split(number: [u64], at: Int) {
+  require 0 <= at < number.size
+  claim value_of(number) == unsigned_value(number[..at]) + weight(at) * value_of(number[at..])
+
+  split(number, at)
+  top_bit_is_sign(number)
+  top_bit_is_sign(number[at..])
+  weights_multiply(at, number.size - at)
+}
+
+spec fn sign_of(number: [u64]) -> u64 {
+  if value_of(number) < 0 { u64.max_value() } else { 0 }
+}
+
+// The top one of the lowest `size` words is spare just when it repeats the sign of those below.
+proof fn spare_top_word(number: [u64], size: Int) {
+  require 2 <= size <= number.size
+
+  spec is_spare = number[size - 1] == sign_of(number[..size - 1])
+  claim is_spare == fits(value_of(number[..size]), size - 1)
+  claim if is_spare { value_of(number[..size]) == value_of(number[..size - 1]) }
+
+  one_more_word(number, size - 1)
+  (top, place) = (number[size - 1], weight(size - 1))
+  scaling_keeps_order(top, 0, place)
+  scaling_keeps_order(top, u64.max_value(), place)
+}
+
+proof fn sign_extension(number: [u64], size: Int, end: Int) {
+  require 1 <= size <= end <= number.size
+  require every i in size..end { number[i] == sign_of(number[..size]) }
+  claim value_of(number[..end]) == value_of(number[..size])
+  decreases end
+
+  if end > size {
+    sign_extension(number, size, end - 1)
+    spare_top_word(number, end)
+  }
+}
+
+// A number that fits in its lowest words can be read from those alone.
+pub proof fn low_words(number: [u64], size: Int) {
+  require 1 <= size <= number.size, fits(value_of(number), size)
+  claim value_of(number[..size]) == value_of(number)
+  decreases number.size - size
+
+  if size == number.size {
+    prove number[..size] == number
+  } else {
+    next_weight(size)
+    low_words(number, size + 1)
+    spare_top_word(number, size + 1)
+  }
+}
