@@ -3,7 +3,7 @@
 // without looking at signs.
 import big { Integer, Nat }
 
-part proofs/words
+part proofs/words, proofs/products
 
 // Returns 2^(64 position), or 1 if the position is negative.
 pub spec fn weight(position: Int) -> Int {
@@ -161,25 +161,47 @@ pub fn drop_words(edit number: [u64], count: Size) {
   }
 }
 
+// Says whether `product` is `exact / 2^(64 point)`, or too low by at most 2 * point.
+pub spec fn is_close(product: Int, exact: Int, point: Int) -> Bool {
+  0 <= exact - product * weight(point) <= 2 * point * weight(point)
+}
+
 // Sets `product` to `number * factor / 2^(64 point)`, for an unsigned factor. It's exact if the
-// point is 0, and may otherwise be too low by up to 2 * point. That's because the part below the
-// point isn't worked out, which saves up to half the time.
+// point is 0. The part below the point isn't worked out, which saves up to half the time.
 pub inline fn multiply_by_rows(edit product: [u64], number: [u64], factor: [u64], point: Size) {
   require point < number.size, point < factor.size
   require product.size == number.size + factor.size - point
+  claim is_close(value_of(product), value_of(number) * unsigned_value(factor), point)
 
   kept = number.size - point
   product[..kept].fill(0)
+  proof big.value_of_zeros(product[..kept])
   for j in 0..point {
+    invariant has_rows(product[..kept + j], number, factor[..j], point)
+
+    spec before = product
     skipped = point - j
     carry = number[skipped - 1].mul_high(factor[j])
     product[kept + j] = add_row(edit product[..kept + j], number[skipped..], factor[j], carry)
+    proof {
+      one_more_word(product, kept + j)
+      short_row(before[..kept + j], product[..kept + j + 1], number, factor, point, j)
+    }
   }
 
   for j in point..factor.size {
+    invariant has_rows(product[..kept + j], number, factor[..j], point)
+
+    spec before = product
     product[kept + j] = add_row(edit product[j - point..kept + j], number, factor[j], 0)
+    proof {
+      one_more_word(product[j - point..], number.size)
+      prove product[..j - point] == before[..j - point]
+      whole_row(before[..kept + j], product[..kept + j + 1], number, factor, point, j)
+    }
   }
 
+  prove product[..product.size] == product and factor[..factor.size] == factor
   correct_sign(edit product, number, factor, point)
 }
 
@@ -187,29 +209,70 @@ pub inline fn multiply_by_rows(edit product: [u64], number: [u64], factor: [u64]
 pub fn multiply_by_library(edit product: [u64], number: [u64], factor: [u64], point: Size) {
   require point < number.size, point < factor.size
   require product.size == number.size + factor.size - point
+  claim is_close(value_of(product), value_of(number) * unsigned_value(factor), point)
 
   whole = Nat.from_limbs(number).mul(Nat.from_limbs(factor))
   product.copy_from(whole.shr(64 * point).low_limbs(product.size))
+  proof top_of_product(number, factor, point, product)
   correct_sign(edit product, number, factor, point)
 }
 
 // An unsigned product takes a negative number to be 2^(64 size) more than it is.
 inline fn correct_sign(edit product: [u64], number: [u64], factor: [u64], point: Size) {
+  require point < number.size, product.size == number.size + factor.size - point
+  proved require is_close(
+    unsigned_value(product),
+    unsigned_value(number) * unsigned_value(factor),
+    point,
+  )
+  claim is_close(value_of(product), value_of(number) * unsigned_value(factor), point)
+
   if sign_word(number) != 0 { subtract(edit product[number.size - point..], factor) }
+  proof {
+    prove product[..number.size - point] == (old product)[..number.size - point]
+    signed_product(old product, product, number, factor, point)
+  }
 }
 
 // Adds `number * word + carry` to `total`, all unsigned, and returns the word that's carried out.
 inline fn add_row(edit total: [u64], number: [u64], word: u64, carry: u64) -> u64 {
   require number.size == total.size
+  claim unsigned_value(total) + weight(total.size) * result
+    == unsigned_value(old total) + unsigned_value(number) * word + carry
 
   var high = carry
   for i in 0..total.size {
+    invariant total[i..] == (old total)[i..]
+    invariant unsigned_value(total[..i]) + weight(i) * high
+      == unsigned_value((old total)[..i]) + unsigned_value(number[..i]) * word + carry
+
+    spec (before, carried) = (total, high)
     (partial, first_carry) = add_with_carry(number[i] *% word, total[i], 0)
     (low, second_carry) = add_with_carry(partial, high, 0)
     total[i] = low
     high = number[i].mul_high(word) +% first_carry +% second_carry
+    proof {
+      big.word_product_splits(number[i], word)
+      prove total[..i] == before[..i]
+      one_more_word(total, i)
+      one_more_word(old total, i)
+      one_more_word(number, i)
+      multiply_both_sides(
+        low + (1 << 64) * high,
+        (old total)[i] + number[i] * word + carried,
+        weight(i),
+      )
+      multiply_both_sides(
+        unsigned_value(number[..i + 1]),
+        unsigned_value(number[..i]) + weight(i) * number[i],
+        word,
+      )
+    }
   }
 
+  prove total[..total.size] == total
+    and (old total)[..total.size] == old total
+    and number[..total.size] == number
   high
 }
 
