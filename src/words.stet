@@ -3,7 +3,7 @@
 // without looking at signs.
 import big { Integer, Nat }
 
-part proofs/words, proofs/products
+part proofs/words, proofs/products, proofs/quotients
 
 // Returns 2^(64 position), or 1 if the position is negative.
 pub spec fn weight(position: Int) -> Int {
@@ -289,13 +289,19 @@ inline fn add_with_carry(a: u64, b: u64, carry: u64) -> (u64, u64) {
 // A word that's been prepared for dividing by multiplication, as in Möller and Granlund's "Improved
 // division by invariant integers". `shifted` is the word moved left until its top bit is set.
 pub type Divisor { shifted: u64, shift: Shift, reciprocal: u64 }
+  claim @shifted >= 1 << 63 and @shifted == (@shifted >> @shift) * (1 << @shift)
+  claim is_floor((1 << 64) + @reciprocal, (1 << 128) - 1, @shifted)
+
+pub spec fn Divisor.word(self) -> Int { @shifted >> @shift }
 
 type Shift = Int where 0 <= it < 64
 
 pub fn Divisor.new(word: u64) -> Divisor {
   require word > 0
+  claim result.word() == word
 
   shift = word.leading_zeros()
+  proof shift_to_top(word)
   shifted = word << shift
   (reciprocal, _) = (~shifted).div_wide(u64.max_value(), shifted)
   Divisor { shifted, shift, reciprocal }
@@ -303,24 +309,85 @@ pub fn Divisor.new(word: u64) -> Divisor {
 
 // Divides, rounding down.
 pub inline fn divide(edit number: [u64], divisor: Divisor) {
+  require number.size > 0
+  claim is_floor(value_of(number), value_of(old number), divisor.word())
+
   // The remainder is kept shifted too. The ones above a negative number leave the largest one.
   var remainder = sign_word(number) & (divisor.shifted -% (u64(1) << divisor.shift))
+  spec ones = if value_of(number) < 0 { 1 } else { 0 }
+  spec scale = 1 << divisor.shift
+  spec var left = ones * (divisor.word() - 1)
   for i in reverse 0..number.size {
+    invariant number[..i] == (old number)[..i]
+    invariant 0 <= left < divisor.word() and remainder == left * scale
+    invariant extended(number[i..], ones) * divisor.word() + left
+      == extended((old number)[i..], ones)
+
+    spec (before, carried) = (number, left)
     high = remainder | ((number[i] >> 1) >> (63 - divisor.shift))
+    proof shifted_pair(remainder, number[i], divisor.shift, left, divisor.word())
     (number[i], remainder) = divisor.divide_pair(high, number[i] <<% divisor.shift)
+    spec left = (1 << 64) * carried + before[i] - number[i] * divisor.word()
+    proof {
+      unshifted_remainder(
+        (1 << 64) * carried + before[i],
+        number[i],
+        divisor.word(),
+        scale,
+        remainder,
+      )
+      prove number[i + 1..] == before[i + 1..]
+      extend_down(number, i, ones)
+      extend_down(old number, i, ones)
+      multiply_both_sides(
+        extended(number[i..], ones),
+        number[i] + (1 << 64) * extended(before[i + 1..], ones),
+        divisor.word(),
+      )
+    }
   }
+
+  prove number[0..] == number and (old number)[0..] == old number
+  proof quotient_fits(extended(number, ones), value_of(old number), divisor.word(), number.size)
 }
 
 // Returns the quotient and the remainder of two words by `shifted`, which must be above `high`.
 inline fn Divisor.divide_pair(self, high: u64, low: u64) -> (u64, u64) {
+  proved require high < @shifted
+  claim result.0 * @shifted + result.1 == (1 << 64) * high + low and result.1 < @shifted
+
   (fraction, carry) = add_with_carry(@reciprocal *% high, low, 0)
   guess = @reciprocal.mul_high(high) +% high +% carry +% 1
   left = low -% guess *% @shifted
+
+  spec whole = @reciprocal.mul_high(high) + high + carry
+  spec exact = (1 << 64) * high + low - (whole + 1) * @shifted
+  proof {
+    big.word_product_splits(@reciprocal, high)
+    guess_is_close(@shifted, @reciprocal, high, low, whole, fraction)
+    big.word_product_splits(guess, @shifted)
+    if whole + 1 == 1 << 64 {
+      prove guess == 0
+      multiply_both_sides(whole + 1, 1 << 64, @shifted)
+      prove left == low and exact < 0
+    } else {
+      multiply_both_sides(guess, whole + 1, @shifted)
+    }
+
+    prove left == if exact < 0 { exact + (1 << 64) } else { exact }
+  }
 
   // The guess is often one too high, at random, so that's mended without a branch.
   too_high = 0 -% u64(left > fraction)
   quotient = guess +% too_high
   remainder = left +% (too_high & @shifted)
+  proof {
+    prove quotient == if left > fraction { whole } else { whole + 1 }
+    prove remainder == if left > fraction { exact + @shifted } else { exact }
+    prove quotient * @shifted + remainder == (1 << 64) * high + low
+    scaling_keeps_order(quotient, u64.max_value(), @shifted)
+  }
+
   if remainder >= @shifted { (quotient +% 1, remainder -% @shifted) } else { (quotient, remainder) }
 }
 

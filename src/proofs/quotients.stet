@@ -1,0 +1,104 @@
+// Lemmas about dividing by a word.
+part of words
+
+// Returns the value of some words that have only zeros above them, or only ones if `ones` is 1.
+spec fn extended(number: [u64], ones: Int) -> Int {
+  unsigned_value(number) - if ones == 1 { weight(number.size) } else { 0 }
+}
+
+proof fn extend_down(number: [u64], at: Int, ones: Int) {
+  require 0 <= at < number.size
+  claim extended(number[at..], ones) == number[at] + (1 << 64) * extended(number[at + 1..], ones)
+
+  big.value_split_at_limb(number, at)
+  next_weight(number.size - at - 1)
+}
+
+pub proof fn shift_to_top(word: u64) {
+  require word > 0
+
+  spec shift = word.leading_zeros()
+  claim shift < 64 and 1 << 63 <= word * (1 << shift) <= (1 << 64) - (1 << shift)
+
+  cases shift
+}
+
+// Shifting a word moves its top bits into the space below a shifted remainder.
+proof fn shifted_pair(remainder: u64, word: u64, shift: Shift, left: Int, divisor: Int) {
+  spec high = remainder | ((word >> 1) >> (63 - shift))
+
+  require 0 <= left < divisor, remainder == left * (1 << shift)
+
+  claim (1 << 64) * high + (word <<% shift) == ((1 << 64) * left + word) * (1 << shift)
+  claim high < divisor * (1 << shift)
+
+  top = (word >> 1) >> (63 - shift)
+  prove (1 << 64) * top + (word <<% shift) == word * (1 << shift) and top < 1 << shift by {
+    cases shift
+  }
+
+  prove high == remainder + top by { cases shift }
+  scaling_keeps_order(left, divisor, 1 << shift)
+}
+
+proof fn unshifted_remainder(
+  dividend: Int,
+  quotient: Int,
+  divisor: Int,
+  scale: Int,
+  remainder: Int,
+) {
+  spec left = dividend - quotient * divisor
+
+  require scale > 0, 0 <= remainder < divisor * scale
+  require quotient * (divisor * scale) + remainder == dividend * scale
+
+  claim 0 <= left < divisor and remainder == left * scale
+
+  scaling_keeps_order(left, divisor, scale)
+  scaling_keeps_order(left, 0, scale)
+}
+
+// This is Möller and Granlund's theorem 2, on the remainder that their first guess leaves.
+proof fn guess_is_close(
+  divisor: u64,
+  reciprocal: u64,
+  high: u64,
+  low: u64,
+  whole: Int,
+  fraction: u64,
+) {
+  spec base = 1 << 64
+  spec left = base * high + low - (whole + 1) * divisor
+
+  require high < divisor, divisor >= 1 << 63, is_floor(base + reciprocal, (1 << 128) - 1, divisor)
+  require base * whole + fraction == (base + reciprocal) * high + low
+
+  claim 0 <= whole < base
+  claim left >= -divisor and left > fraction - base and left < max(base - divisor, fraction)
+
+  slack = (1 << 128) - (base + reciprocal) * divisor
+  multiply_both_sides(base * whole + fraction, (base + reciprocal) * high + low, divisor)
+  prove base * left == high * slack + low * (base - divisor) + fraction * divisor - base * divisor
+  product_grows(high, slack, divisor - 1, divisor)
+  product_grows(low, base - divisor, base - 1, base - divisor)
+  product_grows(fraction, divisor, fraction, base - 1)
+  product_grows(base - fraction, divisor, base - fraction, base - 1)
+  most = max(base - divisor, fraction)
+  mul_monotonic(fraction, most, divisor)
+  mul_monotonic(base - divisor, most, base - divisor)
+  scaling_keeps_order(whole, base, divisor)
+}
+
+// A quotient has its dividend's sign, and is no farther from zero.
+proof fn quotient_fits(quotient: Int, dividend: Int, divisor: Int, size: Int) {
+  require divisor >= 1, fits(dividend, size), is_floor(quotient, dividend, divisor)
+  claim fits(quotient, size) and (quotient < 0) == (dividend < 0)
+
+  scaling_keeps_order(quotient, 0, divisor)
+  if quotient >= 0 {
+    mul_monotonic(1, divisor, quotient)
+  } else {
+    mul_monotonic(1, divisor, -quotient - 1)
+  }
+}
