@@ -5,6 +5,9 @@ import big { Integer, Nat }
 
 part proofs/words, proofs/products, proofs/quotients
 
+// A count of words to move a number by, either way. It leaves an Int room to add a few of them.
+pub type Exponent = Int where -(1 << 60) <= it <= 1 << 60
+
 // Returns 2^(64 position), or 1 if the position is negative.
 pub spec fn weight(position: Int) -> Int {
   claim result > 0
@@ -41,8 +44,19 @@ pub inline fn sign_word(number: [u64]) -> u64 {
   0 -% (number[number.size - 1] >> 63)
 }
 
+// Returns the value of a number's words from any position up.
+pub spec fn words_from(number: [u64], position: Int) -> Int {
+  if position < 0 { return value_of(number) * weight(-position) }
+  if position < number.size { return value_of(number[position..]) }
+  if value_of(number) < 0 { -1 } else { 0 }
+}
+
 // Returns a word of the number at any position. Those below its end are zero.
 pub inline fn word_at(number: [u64], position: Int) -> u64 {
+  require number.size > 0
+  claim words_from(number, position) == result + (1 << 64) * words_from(number, position + 1)
+
+  proof peel_word(number, position)
   if position < 0 {
     0
   } else if position < number.size {

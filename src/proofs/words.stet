@@ -36,7 +36,7 @@ proof fn split(number: [u64], at: Int) {
   prove number[..at] + number[at..] == number
 }
 
-proof fn one_more_word(number: [u64], at: Int) {
+pub proof fn one_more_word(number: [u64], at: Int) {
   require 0 <= at < number.size
   claim unsigned_value(number[..at + 1]) == unsigned_value(number[..at]) + weight(at) * number[at]
   claim weight(at + 1) == (1 << 64) * weight(at)
@@ -117,5 +117,40 @@ pub proof fn low_words(number: [u64], size: Int) {
     next_weight(size)
     low_words(number, size + 1)
     spare_top_word(number, size + 1)
+  }
+}
+
+proof fn peel_word(number: [u64], position: Int) {
+  require number.size > 0
+  claim words_from(number, position) - (1 << 64) * words_from(number, position + 1)
+    == if position < 0 {
+      0
+    } else if position < number.size {
+      number[position]
+    } else {
+      sign_of(number)
+    }
+
+  prove number[0..] == number
+
+  if position < 0 {
+    next_weight(-position - 1)
+    multiply_both_sides(weight(-position), (1 << 64) * weight(-position - 1), value_of(number))
+  } else if position < number.size - 1 {
+    signed_split(number[position..], 1)
+    prove number[position..][1..] == number[position + 1..]
+  } else if position == number.size - 1 {
+    top_bit_is_sign(number)
+  }
+}
+
+pub proof fn words_from_is_floor(number: [u64], position: Int) {
+  require position >= 0
+  claim is_floor(words_from(number, position), value_of(number), weight(position))
+
+  if position < number.size {
+    signed_split(number, position)
+  } else {
+    weights_grow(number.size, position)
   }
 }
