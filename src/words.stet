@@ -27,6 +27,8 @@ pub spec fn value_of(number: [u64]) -> Int {
   if 2 * unsigned < weight(number.size) { unsigned } else { unsigned - weight(number.size) }
 }
 
+pub spec fn magnitude(value: Int) -> Int { max(value, -value) }
+
 // Says whether an integer can be written in `size` words of two's complement.
 pub spec fn fits(value: Int, size: Int) -> Bool { -weight(size) <= 2 * value < weight(size) }
 
@@ -362,7 +364,7 @@ pub inline fn divide(edit number: [u64], divisor: Divisor) {
   }
 
   prove number[0..] == number and (old number)[0..] == old number
-  proof quotient_fits(extended(number, ones), value_of(old number), divisor.word(), number.size)
+  proof nearer_zero(extended(number, ones), value_of(old number), divisor.word())
 }
 
 // Returns the quotient and the remainder of two words by `shifted`, which must be above `high`.
@@ -418,9 +420,9 @@ pub fn into_integer(take number: List<u64>) -> Integer {
 
   is_negative = sign_word(number) != 0
   if is_negative { negate(edit number) }
-  spec magnitude = unsigned_value(number)
+  spec trimmed = unsigned_value(number)
   while number.last() == 0 {
-    invariant unsigned_value(number) == magnitude
+    invariant unsigned_value(number) == trimmed
 
     proof one_more_word(number, number.size - 1)
     prove number[..number.size] == number

@@ -91,9 +91,9 @@ proof fn guess_is_close(
 }
 
 // A quotient has its dividend's sign, and is no farther from zero.
-proof fn quotient_fits(quotient: Int, dividend: Int, divisor: Int, size: Int) {
-  require divisor >= 1, fits(dividend, size), is_floor(quotient, dividend, divisor)
-  claim fits(quotient, size) and (quotient < 0) == (dividend < 0)
+pub proof fn nearer_zero(quotient: Int, dividend: Int, divisor: Int) {
+  require divisor >= 1, is_floor(quotient, dividend, divisor)
+  claim if dividend < 0 { dividend <= quotient < 0 } else { 0 <= quotient <= dividend }
 
   scaling_keeps_order(quotient, 0, divisor)
   if quotient >= 0 {

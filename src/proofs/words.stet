@@ -154,3 +154,20 @@ pub proof fn words_from_is_floor(number: [u64], position: Int) {
     weights_grow(number.size, position)
   }
 }
+
+pub proof fn limbs_needed(number: Nat, size: Int) {
+  require size >= 0
+  claim (number.limbs.size <= size) == (number.value() < weight(size))
+
+  limbs = number.limbs
+  prove number.value() == unsigned_value(limbs)
+  if limbs.size <= size {
+    weights_grow(limbs.size, size)
+  } else {
+    top = limbs.size - 1
+    one_more_word(limbs, top)
+    prove limbs[..top + 1] == limbs
+    mul_monotonic(1, limbs[top], weight(top))
+    weights_grow(size, top)
+  }
+}
