@@ -84,6 +84,8 @@ fn compare_runs(x: Ratio, request: Request, plans: Plans) -> List<Fixed>? {
   var fine = Run.new(x, request.quantity, highest_order, request.digits, plans.fine)
   var numbers = List<Fixed>()
   for order in reverse request.first..highest_order + 1 {
+    invariant coarse.can_read(order - 1) and fine.can_read(order - 1)
+    invariant coarse.plan == plans.coarse and fine.plan == plans.fine
     invariant numbers.size == highest_order + 1 - order
     invariant every i, number in numbers { both_read(plans, highest_order - i, number.units) }
 

@@ -1,6 +1,6 @@
 // Chooses where a run starts, and how precise it is.
 import ./fixed { Digits }
-import ./sweep { Ratio }
+import ./sweep { Precision, Ratio, StartOrder }
 
 // A smaller argument is planned for as if it were this one, which only raises the starting order.
 const smallest_planned = 1e-200
@@ -11,7 +11,7 @@ pub type Goal = values | ratio
 
 // A run to this plan is meant to be right to `guard_bits` bits beyond the last digit. Its values
 // have `precision` words.
-pub data Plan { start_order: Size, precision: Size, guard_bits: Size }
+pub data Plan { start_order: StartOrder, precision: Precision, guard_bits: Size }
 
 // The plans for two runs that check each other.
 pub type Plans { pub readonly coarse: Plan, pub readonly fine: Plan }

@@ -1,6 +1,6 @@
 // Rounds a run's number to the caller's last digit.
 import big { Integer }
-import ./words { Exponent, is_floor, unsigned_value, value_of, weight, words_from }
+import ./words { Exponent, is_floor, magnitude, unsigned_value, value_of, weight, words_from }
 
 part proofs/rounding
 
@@ -15,17 +15,15 @@ pub spec fn with_point(value: Int, point: Int) -> Fraction {
 // Says whether `units` is within a half of the number, with at least 2^-guard_bits to spare. So
 // it's also the nearest integer to any true value that's closer to the number than that.
 pub spec fn Fraction.rounds_to(self, units: Int, guard_bits: Int) -> Bool {
-  (@bottom - 2 * distance(@top, units * @bottom)) * big.power(2, guard_bits) >= 2 * @bottom
+  (@bottom - 2 * magnitude(@top - units * @bottom)) * big.power(2, guard_bits) >= 2 * @bottom
 }
 
 // Says whether the number is within 2^-guard_bits of halfway between two integers.
 pub spec fn Fraction.is_near_tie(self, guard_bits: Int) -> Bool {
   require @bottom > 0
 
-  distance(2 * (distance(@top, 0) % @bottom), @bottom) * big.power(2, guard_bits) <= 2 * @bottom
+  magnitude(2 * (magnitude(@top) % @bottom) - @bottom) * big.power(2, guard_bits) <= 2 * @bottom
 }
-
-spec fn distance(a: Int, b: Int) -> Int { max(a - b, b - a) }
 
 // Returns the integer nearest to `number / 2^(64 point)`, or none if that's within 2^-guard_bits of
 // halfway between two. A run's error is less than that, but it could be enough to cross a tie.

@@ -4,7 +4,7 @@ part of rounding
 // Returns how far the number is from the nearest tie, times twice the weight of the point.
 spec fn tie_gap(number: [u64], point: Int) -> Int {
   exact = with_point(value_of(number), point)
-  distance(2 * exact.top, (2 * words_from(number, point) + 1) * exact.bottom)
+  magnitude(2 * exact.top - (2 * words_from(number, point) + 1) * exact.bottom)
 }
 
 // Returns the first `count` words of the fraction as an integer, less those of a half.
@@ -159,9 +159,9 @@ proof fn decide_rounding(number: [u64], point: Int, guard_bits: Int) {
     division_is_unique(-exact.top, exact.bottom, -whole - 1, exact.bottom - left)
   }
 
-  prove distance(2 * (distance(exact.top, 0) % exact.bottom), exact.bottom)
+  prove magnitude(2 * (magnitude(exact.top) % exact.bottom) - exact.bottom)
     == tie_gap(number, point)
-  prove exact.bottom - 2 * distance(exact.top, rounded_half_up(number, point) * exact.bottom)
+  prove exact.bottom - 2 * magnitude(exact.top - rounded_half_up(number, point) * exact.bottom)
     == tie_gap(number, point)
 }
 
