@@ -10,7 +10,7 @@ pub module
 import big
 import ./src/argument
 import ./src/fixed { has_shape }
-import ./src/orders { Request }
+import ./src/orders { Request, mirrored, two_runs_gave }
 import ./src/roots
 import ./src/settling
 
@@ -21,8 +21,8 @@ pub type Fixed = fixed.Fixed
 pub type Attempts = settling.Attempts
 pub type NotSettled = settling.NotSettled
 
-pub type Order = Int where 0 <= it <= fixed.limit
-pub type Count = Int where 0 <= it <= fixed.limit
+pub type Order = fixed.Order
+pub type Count = fixed.Count
 pub type ZeroNumber = Int where 1 <= it <= fixed.limit
 
 // This many settle any number that isn't within about 10^-1200 of a last digit from a tie.
@@ -45,6 +45,13 @@ pub fn values(
     }
   }
 
+  // Anywhere else, each is what two different runs gave at |x|, with J(-x) = (-1)^n J(x).
+  claim if succeeds and x.numerator.value() != 0 {
+    every i in 0..count {
+      two_runs_gave(x, :value, digits, first + i, mirrored(result[i], x, first + i))
+    }
+  }
+
   orders.evaluate(x, Request { quantity: :value, first, count, digits }, attempts)
 }
 
@@ -57,6 +64,20 @@ pub fn slopes(
   attempts: Attempts = default_attempts,
 ) -> List<Fixed> fails NotSettled {
   claim if succeeds { has_shape(result, count, digits) }
+
+  // At zero, order one has a slope of a half, rounded down, and the others have none.
+  claim if x.numerator.value() == 0 {
+    succeeds and every i in 0..count {
+      result[i].units.value() == if first + i == 1 { big.power(10, digits) / 2 } else { 0 }
+    }
+  }
+
+  // Anywhere else, each is what two different runs gave at |x|, with J'(-x) = (-1)^(n+1) J'(x).
+  claim if succeeds and x.numerator.value() != 0 {
+    every i in 0..count {
+      two_runs_gave(x, :slope, digits, first + i, mirrored(result[i], x, first + i + 1))
+    }
+  }
 
   orders.evaluate(x, Request { quantity: :slope, first, count, digits }, attempts)
 }

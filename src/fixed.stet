@@ -8,6 +8,9 @@ pub const limit = 1 << 40
 // A count of decimal places.
 pub type Digits = Int where 0 <= it <= limit
 
+pub type Order = Int where 0 <= it <= limit
+pub type Count = Int where 0 <= it <= limit
+
 // The number `units / 10^digits`.
 pub data Fixed { units: Integer, digits: Digits }
 

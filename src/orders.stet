@@ -1,14 +1,55 @@
 // Works out a run of consecutive orders at one argument.
 import big { Integer }
 import ./argument { Argument }
-import ./fixed { Digits, Fixed, has_shape, power_of_ten }
-import ./plan { Plan, Plans }
+import ./fixed { Count, Digits, Fixed, Order, has_shape, power_of_ten }
+import ./plan { Plans }
 import ./run { Quantity, Run }
 import ./settling { Attempts, NotSettled }
 import ./sweep { Ratio }
 
 // The orders from `first` to `first + count - 1`, and how many decimal places each should have.
-pub data Request { quantity: Quantity, first: Size, count: Size, digits: Digits }
+pub data Request { quantity: Quantity, first: Order, count: Count, digits: Digits }
+
+// Says whether two runs at the size of x have both given these units at this order, and one of them
+// had a higher starting order and more words than the other.
+pub spec fn two_runs_gave(
+  x: Argument,
+  quantity: Quantity,
+  digits: Int,
+  order: Int,
+  units: Int,
+) -> Bool {
+  any Run.read(coarse, _) returned some(_) {
+    gives(coarse, x, quantity, digits, order, units)
+      and any Run.read(fine, _) returned some(_) {
+        gives(fine, x, quantity, digits, order, units) and fine.sweep.is_finer_than(coarse.sweep)
+      }
+  }
+}
+
+spec fn gives(
+  run: Run,
+  x: Argument,
+  quantity: Quantity,
+  digits: Int,
+  order: Int,
+  units: Int,
+) -> Bool {
+  run.sweep.x.numerator == x.numerator.magnitude
+    and run.sweep.x.denominator == x.denominator
+    and run.quantity == quantity
+    and run.digits == digits
+    and run.shows(order, units)
+}
+
+// Returns a number's units, times (-1)^power if x is negative.
+pub spec fn mirrored(number: Fixed, x: Argument, power: Int) -> Int {
+  if x.numerator.value() < 0 and power % 2 == 1 {
+    -number.units.value()
+  } else {
+    number.units.value()
+  }
+}
 
 pub fn evaluate(x: Argument, request: Request, attempts: Attempts) -> List<Fixed> fails NotSettled {
   claim if succeeds { has_shape(result, request.count, request.digits) }
@@ -18,12 +59,12 @@ pub fn evaluate(x: Argument, request: Request, attempts: Attempts) -> List<Fixed
     }
   }
 
-  // Away from zero, the numbers are those that two runs agreed on, but for the signs at a negative
-  // x.
-  claim if succeeds and request.count > 0 and x.numerator.value() != 0 {
-    last compare_runs returned some(agreed)
-      and (x.numerator.negative or result == agreed)
-      and every i in 0..request.count { result[i].units.magnitude == agreed[i].units.magnitude }
+  claim if succeeds and x.numerator.value() != 0 {
+    every i in 0..request.count {
+      order = request.first + i
+      power = if request.quantity is :slope { order + 1 } else { order }
+      two_runs_gave(x, request.quantity, request.digits, order, mirrored(result[i], x, power))
+    }
   }
 
   if request.count == 0 { return [] }
@@ -31,13 +72,18 @@ pub fn evaluate(x: Argument, request: Request, attempts: Attempts) -> List<Fixed
   // The recurrence divides by x.
   if x.numerator.is_zero() { return at_zero(request) }
 
-  distance = Ratio { numerator: x.numerator.magnitude, denominator: x.denominator }
   var numbers = settling.settle(attempts, guard_bits => {
-    compare_runs(distance, request, Plans.new(distance, :values, request.digits, guard_bits))
+    compare_runs(x, request, Plans.new(distance(x), :values, request.digits, guard_bits))
   })
 
   if x.numerator.negative { reflect(edit numbers, request) }
   numbers
+}
+
+fn distance(x: Argument) -> Ratio {
+  require not x.numerator.is_zero()
+
+  Ratio { numerator: x.numerator.magnitude, denominator: x.denominator }
 }
 
 fn at_zero(request: Request) -> List<Fixed> {
@@ -72,36 +118,40 @@ fn reflect(edit numbers: [Fixed], request: Request) {
 
 // Returns the numbers if both runs give the same ones. The runs go side by side, so that neither
 // has to store its own.
-fn compare_runs(x: Ratio, request: Request, plans: Plans) -> List<Fixed>? {
+fn compare_runs(x: Argument, request: Request, plans: Plans) -> List<Fixed>? {
+  require not x.numerator.is_zero(), request.count > 0
   claim if result is some(numbers) { has_shape(numbers, request.count, request.digits) }
 
   claim if result is some(numbers) {
-    every i in 0..request.count { both_read(plans, request.first + i, numbers[i].units) }
+    every i in 0..request.count {
+      two_runs_gave(
+        x,
+        request.quantity,
+        request.digits,
+        request.first + i,
+        numbers[i].units.value(),
+      )
+    }
   }
 
   highest_order = request.first + request.count - 1
-  var coarse = Run.new(x, request.quantity, highest_order, request.digits, plans.coarse)
-  var fine = Run.new(x, request.quantity, highest_order, request.digits, plans.fine)
+  var coarse = Run.new(distance(x), request.quantity, highest_order, request.digits, plans.coarse)
+  var fine = Run.new(distance(x), request.quantity, highest_order, request.digits, plans.fine)
   var numbers = List<Fixed>()
   for order in reverse request.first..highest_order + 1 {
     invariant coarse.can_read(order - 1) and fine.can_read(order - 1)
-    invariant coarse.plan == plans.coarse and fine.plan == plans.fine
+    invariant coarse.is_for(distance(x), request.quantity, request.digits, plans.coarse)
+    invariant fine.is_for(distance(x), request.quantity, request.digits, plans.fine)
     invariant numbers.size == highest_order + 1 - order
-    invariant every i, number in numbers { both_read(plans, highest_order - i, number.units) }
+    invariant every i, number in numbers {
+      two_runs_gave(x, request.quantity, request.digits, highest_order - i, number.units.value())
+    }
 
     units = try settling.agreed(coarse.read(order), fine.read(order))
+    prove two_runs_gave(x, request.quantity, request.digits, order, units.value())
     numbers.push(Fixed { units, digits: request.digits })
   }
 
   numbers.reverse()
   numbers
-}
-
-// Says whether a run to each of the two plans has read these units at this order.
-spec fn both_read(plans: Plans, order: Int, units: Integer) -> Bool {
-  was_read(plans.coarse, order, units) and was_read(plans.fine, order, units)
-}
-
-spec fn was_read(plan: Plan, order: Int, units: Integer) -> Bool {
-  any Run.read(run, at) returned found { run.plan == plan and at == order and found == units }
 }

@@ -107,6 +107,10 @@ pub spec fn Sweep.is_from(self, x: Ratio, start_order: Int, precision: Int) -> B
   @x == x and @start_order == start_order and @precision == precision
 }
 
+pub spec fn Sweep.is_finer_than(self, other: Sweep) -> Bool {
+  @start_order > other.start_order and @precision > other.precision
+}
+
 // Says whether `next` is (2k / x) J(k) - J(k+1), to within `slack` units of the lowest word, plus
 // k |J(k)| / 2^(64 (precision - 1)) for the rounding of 2 / x.
 pub spec fn Sweep.leads_to(self, next: Int, slack: Int) -> Bool {
