@@ -11,7 +11,7 @@ import big
 import ./src/argument
 import ./src/fixed { has_shape }
 import ./src/orders { Request, mirrored, two_runs_gave }
-import ./src/roots
+import ./src/roots { is_found_zero }
 import ./src/settling
 
 pub type Argument = argument.Argument
@@ -94,7 +94,18 @@ pub fn zeros(
 ) -> List<Fixed> fails NotSettled {
   claim if succeeds { has_shape(result, count, digits) }
 
+  // Each is what two different runs gave at this order, in the search for the zero of its number.
+  claim if succeeds {
+    every i in 0..count { is_found_zero(order, first + i, digits, result[i]) }
+  }
+
   var found = List<Fixed>()
-  for index in first..first + count { found.push(roots.zero(order, index, digits, attempts)) }
+  for index in first..first + count {
+    invariant found.size == index - first
+    invariant every i, zero in found { is_found_zero(order, first + i, digits, zero) }
+
+    found.push(roots.zero(order, index, digits, attempts))
+  }
+
   found
 }

@@ -1,6 +1,6 @@
 // Finds zeros, by correcting a guess with one sweep after another.
 import big { Integer, Nat }
-import ./fixed { Digits, Fixed, power_of_ten }
+import ./fixed { Digits, Fixed, Order, limit, power_of_ten }
 import ./guess
 import ./plan { Plan, Plans }
 import ./rounding
@@ -11,21 +11,43 @@ import ./words
 // Each correction triples the correct bits, so this many are never needed.
 const max_corrections = 64
 
-// The number `scaled / 2^(64 point)`.
-data Estimate { scaled: Integer, point: Size }
+type Point = Int where 1 <= it <= limit
+
+// The positive number `scaled / 2^(64 point)`.
+data Estimate { scaled: Integer, point: Point } where not scaled.negative and not scaled.is_zero()
+
+// Says whether the search for the `index`th zero of this order returned this one, from two runs.
+pub spec fn is_found_zero(order: Int, index: Int, digits: Int, number: Fixed) -> Bool {
+  two_runs_found(order, digits, number.units.value()) and any zero(at, asked, _, _) returned found {
+    at == order and asked == index and found == number
+  }
+}
+
+// Says whether two corrections at this order have both given a number that's nearest to these
+// units, and one's sweep had a higher starting order and more words than the other's.
+spec fn two_runs_found(order: Int, digits: Int, units: Int) -> Bool {
+  any Estimate.corrected(_, coarse) returned first {
+    coarse.order == order
+      and first.0.has_nearest(digits, units)
+      and any Estimate.corrected(_, fine) returned second {
+        fine.order == order and second.0.has_nearest(digits, units) and fine.is_finer_than(coarse)
+      }
+  }
+}
 
 // Returns the `index`th positive zero of J_order, counting from 1.
-pub fn zero(order: Size, index: Size, digits: Digits, attempts: Attempts) -> Fixed
+pub fn zero(order: Order, index: Size, digits: Digits, attempts: Attempts) -> Fixed
     fails NotSettled {
+  require index >= 1
   claim if succeeds {
-    last compare_runs returned some(agreed) and result.units == agreed
+    result.digits == digits and two_runs_found(order, digits, result.units.value())
   }
 
-  start = Estimate {
-    scaled: Integer.from_float(guess.zero(order, index).ldexp(64)) else panic("a guess is finite"),
-    point: 1,
-  }
+  // The runs correct what came of the guess at this zero, and no other.
+  claim before approach(at, start, _) { at == order and start == first_guess(order, index) }
+  claim before compare_runs(_, rough, _, _) { last approach returned found and found == rough }
 
+  start = first_guess(order, index)
   units = settling.settle(attempts, guard_bits => {
     rough = approach(order, start, (plan.bits_for(digits) + guard_bits) / 3 + 4)
     compare_runs(order, rough, digits, Plans.new(rough.ratio(), :ratio, digits, guard_bits))
@@ -34,11 +56,27 @@ pub fn zero(order: Size, index: Size, digits: Digits, attempts: Attempts) -> Fix
   Fixed { units, digits }
 }
 
+fn first_guess(order: Order, index: Size) -> Estimate {
+  require index >= 1
+
+  Estimate.new(Integer.from_float(guess.zero(order, index).ldexp(64)) else went_astray(), 1)
+}
+
+// That Newton's method converges from each guess is only tested.
+fn went_astray() -> never {
+  panic("an estimate of a zero stays finite, and above its order")
+}
+
 // Returns the zero if both runs give the same one. The fine run corrects the coarse run's answer,
 // so it also shows up one that hadn't converged.
-fn compare_runs(order: Size, rough: Estimate, digits: Digits, plans: Plans) -> Integer? {
-  claim if result is some(units) {
-    was_found(plans.coarse, order, digits, units) and was_found(plans.fine, order, digits, units)
+fn compare_runs(order: Order, rough: Estimate, digits: Digits, plans: Plans) -> Integer? {
+  claim if result is some(units) { two_runs_found(order, digits, units.value()) }
+  claim before correct(_, estimate, _) {
+    if correct called {
+      last correct returned found and found.0 == estimate
+    } else {
+      estimate == rough
+    }
   }
 
   (coarse, _) = correct(order, rough, plans.coarse)
@@ -48,7 +86,7 @@ fn compare_runs(order: Size, rough: Estimate, digits: Digits, plans: Plans) -> I
 
 // Corrects a guess until it has this many good bits after the point. Each sweep is only as precise
 // as its correction can be.
-fn approach(order: Size, start: Estimate, wanted_bits: Size) -> Estimate {
+fn approach(order: Order, start: Estimate, wanted_bits: Size) -> Estimate {
   var x = start, good_bits = 0
   for _ in 0..max_corrections {
     bits = min(max(3 * good_bits, 48), wanted_bits)
@@ -62,45 +100,65 @@ fn approach(order: Size, start: Estimate, wanted_bits: Size) -> Estimate {
 }
 
 // Returns a better estimate, and a b for which it moved by less than 2^-b.
-//
-// This is Newton's method on sqrt(x) J(x). That has no curvature at its zeros, so an error of e
-// becomes about e³/3 at most. The step only needs the ratio of two orders, so the sweep stops at
-// `order` and isn't normalized.
-fn correct(order: Size, estimate: Estimate, plan: Plan) -> (Estimate, Int) {
+fn correct(order: Order, estimate: Estimate, plan: Plan) -> (Estimate, Int) {
+  claim any Estimate.corrected(_, used) returned found {
+    found == result
+      and used.order == order
+      and used.start_order == plan.start_order
+      and used.precision == plan.precision
+  }
+
+  if plan.start_order <= order { went_astray() }
+
   x = estimate.with_point(plan.precision - 1)
   var sweep = Sweep.new(x.ratio(), plan.start_order, plan.precision)
   sweep.descend_to(order)
-
-  // The step is 2x J(n) / (2x J(n+1) - (2n + 1) J(n)).
-  twice_x = x.scaled.shl(1)
-  value = words.to_integer(sweep.current).shl(64 * x.point)
-  steepness = twice_x.mul(words.to_integer(sweep.above)).sub(value.mul_int(2 * order + 1))
-  step = twice_x.mul(value).div_rounded(steepness, :down) else panic("J is steep near a zero")
-  (Estimate { ..x, scaled: x.scaled.add(step) }, 64 * x.point - step.magnitude.bit_length())
+  x.corrected(sweep)
 }
 
-fn Estimate.with_point(self, point: Size) -> Estimate {
+// This is Newton's method on sqrt(x) J(x). That has no curvature at its zeros, so an error of e
+// becomes about e³/3 at most. The step only needs the ratio of two orders, so the sweep stops at
+// the zero's own order and isn't normalized.
+fn Estimate.corrected(self, sweep: Sweep) -> (Estimate, Int) {
+  proved require sweep.x.numerator.value() == @scaled.value()
+    and sweep.x.denominator.value() == big.power(2, 64 * @point)
+
+  // The step is 2x J(n) / (2x J(n+1) - (2n + 1) J(n)).
+  twice_x = @scaled.shl(1)
+  value = words.to_integer(sweep.current).shl(64 * @point)
+  steepness = twice_x.mul(words.to_integer(sweep.above)).sub(value.mul_int(2 * sweep.order + 1))
+  step = twice_x.mul(value).div_rounded(steepness, :down) else went_astray()
+  (Estimate.new(@scaled.add(step), @point), 64 * @point - step.magnitude.bit_length())
+}
+
+fn Estimate.new(take scaled: Integer, point: Point) -> Estimate {
+  if scaled.negative or scaled.is_zero() { went_astray() }
+  Estimate { scaled, point }
+}
+
+fn Estimate.with_point(self, point: Point) -> Estimate {
   shift = 64 * (point - @point)
-  Estimate { scaled: if shift >= 0 { @scaled.shl(shift) } else { @scaled.shr(-shift) }, point }
+  Estimate.new(if shift >= 0 { @scaled.shl(shift) } else { @scaled.shr(-shift) }, point)
 }
 
 fn Estimate.ratio(self) -> Ratio {
   Ratio { numerator: @scaled.magnitude, denominator: Nat.from_u64(1).shl(64 * @point) }
 }
 
-// Returns the estimate in units of the last digit, or none if it's too near a tie to round.
-fn Estimate.rounded(self, digits: Digits, plan: Plan) -> Integer? {
-  units = @scaled.mul(power_of_ten(digits))
-  rounding.nearest(
-    words.from_integer(units, units.magnitude.limbs.size + 1),
-    @point,
-    plan.guard_bits,
-  )
+spec fn Estimate.has_nearest(self, digits: Int, units: Int) -> Bool {
+  rounding.with_point(@scaled.value() * big.power(10, digits), @point).has_nearest(units)
 }
 
-// Says whether a correction to this plan has given an estimate that rounds to these units.
-spec fn was_found(plan: Plan, order: Int, digits: Digits, units: Integer) -> Bool {
-  any correct(at, _, used) returned found {
-    used == plan and at == order and found.0.rounded(digits, plan) == units
+// Returns the estimate in units of the last digit, or none if it's too near a tie to round.
+fn Estimate.rounded(self, digits: Digits, plan: Plan) -> Integer? {
+  claim if result is some(units) { @has_nearest(digits, units.value()) }
+
+  units = @scaled.mul(power_of_ten(digits))
+  size = units.magnitude.limbs.size
+  proof {
+    words.limbs_needed(units.magnitude, size)
+    words.next_weight(size)
   }
+
+  rounding.nearest(words.from_integer(units, size + 1), @point, plan.guard_bits)
 }

@@ -18,6 +18,11 @@ pub spec fn Fraction.rounds_to(self, units: Int, guard_bits: Int) -> Bool {
   (@bottom - 2 * magnitude(@top - units * @bottom)) * big.power(2, guard_bits) >= 2 * @bottom
 }
 
+// Says whether no other integer is as near to the number as `units` is.
+pub spec fn Fraction.has_nearest(self, units: Int) -> Bool {
+  2 * magnitude(@top - units * @bottom) < @bottom
+}
+
 // Says whether the number is within 2^-guard_bits of halfway between two integers.
 pub spec fn Fraction.is_near_tie(self, guard_bits: Int) -> Bool {
   require @bottom > 0
@@ -36,6 +41,8 @@ pub fn nearest(number: [u64], point: Exponent, guard_bits: Size) -> Integer? {
   } else {
     exact.is_near_tie(guard_bits)
   }
+
+  claim if result is some(units) { exact.has_nearest(units.value()) }
 
   proof decide_rounding(number, point, guard_bits)
   if is_near_tie(number, point, guard_bits) { return none }

@@ -147,6 +147,8 @@ proof fn decide_rounding(number: [u64], point: Int, guard_bits: Int) {
   claim if gap <= 2 * exact.bottom { exact.is_near_tie(guard_bits) }
   claim if gap >= 2 * exact.bottom { exact.rounds_to(rounded_half_up(number, point), guard_bits) }
 
+  claim if gap >= 2 * exact.bottom { exact.has_nearest(rounded_half_up(number, point)) }
+
   whole = words_from(number, point)
   left = exact.top - whole * exact.bottom
   read_past_point(number, point, 0)
