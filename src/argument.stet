@@ -8,6 +8,12 @@ const max_exponent = 9999
 // An exact fraction, in lowest terms, from -2^40 to 2^40.
 pub type Argument { pub readonly numerator: Integer, pub readonly denominator: Nat }
   where not denominator.is_zero()
+  claim @numerator.magnitude.value() <= limit * @denominator.value()
+
+// Says whether the argument is exactly `top / bottom`.
+pub spec fn Argument.is_ratio(self, top: Int, bottom: Int) -> Bool {
+  bottom != 0 and @numerator.value() * bottom == top * @denominator.value()
+}
 
 pub Argument is Equal
 
@@ -26,28 +32,41 @@ pub InvalidArgument is Shown {
 
 pub fn Argument.from_ratio(numerator: Integer, denominator: Integer) -> Argument
     fails InvalidArgument {
+  spec top = numerator.magnitude.value()
+  spec bottom = denominator.magnitude.value()
+  claim succeeds == (bottom != 0 and top <= limit * bottom)
+  claim if succeeds { result.is_ratio(numerator.value(), denominator.value()) }
+
   if denominator.is_zero() { fail InvalidArgument.zero_denominator }
   if numerator.abs().compare(denominator.abs().mul_int(limit)) > 0 {
     fail InvalidArgument.too_large
   }
 
   // A numerator that fits in a word makes the recurrence much faster.
-  common = numerator.magnitude.gcd(denominator.magnitude)
+  (above, below) = reduced(numerator.magnitude, denominator.magnitude)
+  proof {
+    mul_monotonic(top, limit * bottom, below.value())
+    scaling_keeps_order(above.value(), limit * below.value(), bottom)
+  }
+
   Argument {
-    numerator: Integer.from_sign_and_magnitude(
-      numerator.negative != denominator.negative,
-      quotient(numerator.magnitude, common),
-    ),
-    denominator: quotient(denominator.magnitude, common),
+    numerator: Integer.from_sign_and_magnitude(numerator.negative != denominator.negative, above),
+    denominator: below,
   }
 }
 
 pub fn Argument.from_int(x: Int) -> Argument fails InvalidArgument {
+  claim if -limit <= x <= limit { succeeds and result.is_ratio(x, 1) } else { fails }
+
   Argument.from_ratio(Integer.from_int(x), Integer.from_int(1))
 }
 
 // Takes one of the package's own results, such as a zero.
 pub fn Argument.from_fixed(x: Fixed) -> Argument fails InvalidArgument {
+  spec unit = big.power(10, x.digits)
+  claim succeeds == (x.units.magnitude.value() <= limit * unit)
+  claim if succeeds { result.is_ratio(x.units.value(), unit) }
+
   Argument.from_ratio(x.units, power_of_ten(x.digits))
 }
 
@@ -83,6 +102,21 @@ fn parse_integer(text: Str) -> Integer {
   Integer.parse_decimal(text, text.size) else fail InvalidArgument.not_a_number
 }
 
-fn quotient(dividend: Nat, divisor: Nat) -> Nat {
-  (dividend.div_rem(divisor) else panic("the divisor is never zero")).quotient
+// Returns a fraction in lowest terms. The library's gcd is only tested, so it's used only where it
+// divides both. Otherwise the fraction would be slower to work with, but still exact.
+fn reduced(top: Nat, bottom: Nat) -> (Nat, Nat) {
+  claim result.0.value() * bottom.value() == top.value() * result.1.value()
+  claim bottom.is_zero() or not result.1.is_zero()
+
+  common = top.gcd(bottom)
+  above = exact_quotient(top, common) else return (top, bottom)
+  below = exact_quotient(bottom, common) else return (top, bottom)
+  (above, below)
+}
+
+fn exact_quotient(dividend: Nat, divisor: Nat) -> Nat? {
+  claim if result is some(quotient) { quotient.value() * divisor.value() == dividend.value() }
+
+  division = try dividend.div_rem(divisor)
+  if division.remainder.is_zero() { division.quotient } else { none }
 }

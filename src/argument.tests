@@ -45,6 +45,62 @@ test "a printed result reads back as the same number" (units: i32, digits: u8) {
   expect x.numerator.mul(power_of_ten(digits)) == number.units.mul(x.denominator.to_integer())
 }
 
+type Sign = bare | plus | minus
+type Digit = Int where 0 <= it <= 9
+type Digits = List<Digit> where it.size <= 30
+
+fn Sign.symbol(self) -> Str {
+  match self {
+    :bare => ""
+    :plus => "+"
+    :minus => "-"
+  }
+}
+
+fn spelled(digits: [Digit]) -> Text { digits.map(digit => "{digit}").join("") }
+
+test "any decimal text is read exactly, unless it's empty or too large" (
+  sign: Sign,
+  whole: Digits,
+  fraction: Digits,
+  exponent_sign: Sign,
+  exponent: u8,
+) {
+  var top = Integer.from_int(0), bottom = Integer.from_int(if sign is :minus { -1 } else { 1 })
+  for digit in whole + fraction { top = top.mul_int(10).add_int(digit) }
+  for _ in fraction { bottom = bottom.mul_int(10) }
+  for _ in 0..exponent {
+    if exponent_sign is :minus { bottom = bottom.mul_int(10) } else { top = top.mul_int(10) }
+  }
+
+  mantissa = "{sign.symbol()}{spelled(whole)}.{spelled(fraction)}"
+  text = "{mantissa}{each("e", "E")}{exponent_sign.symbol()}{exponent}"
+  if whole.is_empty() and fraction.is_empty() {
+    expect Argument.parse(text) fails :not_a_number
+  } else if top.compare(bottom.abs().shl(40)) > 0 {
+    expect Argument.parse(text) fails :too_large
+  } else {
+    x = Argument.parse(text)
+    expect x.numerator.mul(bottom) == top.mul(x.denominator.to_integer())
+    expect x.numerator.magnitude.gcd(x.denominator) == Nat.from_u64(1)
+  }
+}
+
+// These are the exponents of the floats below 2^40, where 0 stands for the subnormal ones.
+type BiasedExponent = Int where 0 <= it < 1023 + 40
+
+test "any float in range is the fraction that its bits stand for" (
+  is_negative: Bool,
+  biased: BiasedExponent,
+  seed: u64,
+) {
+  fraction = (seed *% 0x9e37_79b9_7f4a_7c15) >> 12
+  x = Argument.from_float(F64.from_bits((u64(is_negative) << 63) | (u64(biased) << 52) | fraction))
+  mantissa = Int(fraction) + if biased == 0 { 0 } else { 1 << 52 }
+  expect x.numerator.shl(1075 - max(biased, 1))
+    == x.denominator.to_integer().mul_int(if is_negative { -mantissa } else { mantissa })
+}
+
 test "a number may be longer than big's usual limit" {
   expect parsed("0.5" + "0".repeat(6000)) == "1/2"
 }
