@@ -7,6 +7,8 @@
 
 pub module
 
+must only panic explicitly
+
 import big
 import ./src/argument
 import ./src/fixed { has_shape }
@@ -37,6 +39,7 @@ pub fn values(
   attempts: Attempts = default_attempts,
 ) -> List<Fixed> fails NotSettled {
   claim if succeeds { has_shape(result, count, digits) }
+  claim terminates
 
   // At zero, order zero is exactly one and every higher order is exactly zero.
   claim if x.numerator.value() == 0 {
@@ -64,6 +67,7 @@ pub fn slopes(
   attempts: Attempts = default_attempts,
 ) -> List<Fixed> fails NotSettled {
   claim if succeeds { has_shape(result, count, digits) }
+  claim terminates
 
   // At zero, order one has a slope of a half, rounded down, and the others have none.
   claim if x.numerator.value() == 0 {
@@ -93,6 +97,7 @@ pub fn zeros(
   attempts: Attempts = default_attempts,
 ) -> List<Fixed> fails NotSettled {
   claim if succeeds { has_shape(result, count, digits) }
+  claim terminates
 
   // Each is what two different runs gave at this order, in the search for the zero of its number.
   claim if succeeds {

@@ -1,6 +1,6 @@
 // Chooses where a run starts, and how precise it is.
 import ./fixed { Digits }
-import ./sweep { Precision, Ratio, StartOrder }
+import ./sweep { Precision, Ratio, StartOrder, max_precision, max_start_order }
 
 // A smaller argument is planned for as if it were this one, which only raises the starting order.
 const smallest_planned = 1e-200
@@ -18,12 +18,16 @@ pub type Plans { pub readonly coarse: Plan, pub readonly fine: Plan }
   claim @coarse.start_order < @fine.start_order and @coarse.precision < @fine.precision
 
 pub fn Plans.new(x: Ratio, goal: Goal, digits: Digits, guard_bits: Size) -> Plans {
+  require guard_bits <= 1 << 42
+
   Plans.of(Plan.new(x, goal, digits, guard_bits), Plan.new(x, goal, digits, guard_bits + 64))
 }
 
 // Raises the finer plan where it doesn't differ from the coarse one. That happens at a tiny
 // argument, where one order is worth far more than 64 bits.
 pub fn Plans.of(coarse: Plan, finer: Plan) -> Plans {
+  require coarse.can_be_raised()
+
   fine = Plan {
     start_order: max(finer.start_order, coarse.start_order + 1),
     precision: max(finer.precision, coarse.precision + 1),
@@ -33,10 +37,17 @@ pub fn Plans.of(coarse: Plan, finer: Plan) -> Plans {
   Plans { coarse, fine }
 }
 
+fn Plan.can_be_raised(self) -> Bool {
+  @start_order < max_start_order and @precision < max_precision
+}
+
 pub fn Plan.new(x: Ratio, goal: Goal, digits: Digits, guard_bits: Size) -> Plan {
+  require guard_bits <= 1 << 43
+  claim result.can_be_raised()
+
   bits = bits_for(digits) + guard_bits
-  x_estimate = x.numerator.to_integer().divide_to_float(x.denominator.to_integer())
-    else panic("an argument is far below the largest float")
+  x_estimate =
+    x.numerator.to_integer().divide_to_float(x.denominator.to_integer()) else F64.infinity()
   start_order = negligible_order(max(x_estimate, smallest_planned), match goal {
     :values => bits + 8
     :ratio => bits / 2 + 16
@@ -56,6 +67,8 @@ pub fn bits_for(digits: Digits) -> Size { (digits * 3322).ceil_div(1000) }
 // By Kapteyn's inequality, -ln J_n(x) is at least n acosh(n / x) - sqrt(n² - x²). That rises and is
 // convex in n, so each step of Newton's method gives an order that's high enough.
 fn negligible_order(x: F64, bits: Size) -> Size {
+  claim 1 <= result < max_start_order
+
   decay = F64(bits) * F64(2).ln()
   var order = x + 1.0 + (decay * decay * x).cbrt()
   for _ in 0..3 {

@@ -87,6 +87,8 @@ fn compare_runs(order: Order, rough: Estimate, digits: Digits, plans: Plans) -> 
 // Corrects a guess until it has this many good bits after the point. Each sweep is only as precise
 // as its correction can be.
 fn approach(order: Order, start: Estimate, wanted_bits: Size) -> Estimate {
+  require wanted_bits <= 1 << 43
+
   var x = start, good_bits = 0
   for _ in 0..max_corrections {
     bits = min(max(3 * good_bits, 48), wanted_bits)

@@ -8,7 +8,7 @@ import big { Integer, Nat }
 import ./fixed { Digits, power_of_ten }
 import ./plan { Plan }
 import ./rounding { Fraction }
-import ./sweep { Ratio, Sweep }
+import ./sweep { Ratio, Sweep, max_start_order }
 import ./words { is_floor, magnitude, value_of, weight }
 
 pub type Quantity = value | slope
@@ -119,12 +119,9 @@ fn descend_and_sum(edit sweep: Sweep, order: Size, edit even_sum: [u64]) {
   proved require could_be_sum(even_sum, sweep)
   claim sweep.continues(old sweep) and sweep.order == min(order, old sweep.order)
   claim could_be_sum(even_sum, sweep)
-  claim terminates
 
-  while sweep.order > order {
-    invariant sweep.continues(old sweep) and could_be_sum(even_sum, sweep)
-    invariant min(order, old sweep.order) <= sweep.order <= old sweep.order
-    decreases sweep.order - order
+  for left in reverse min(order, sweep.order)..sweep.order {
+    invariant sweep.continues(old sweep) and sweep.order == left and could_be_sum(even_sum, sweep)
 
     step_and_sum(edit sweep, edit even_sum)
   }
@@ -144,7 +141,7 @@ inline fn step_and_sum(edit sweep: Sweep, edit even_sum: [u64]) {
 
   proof {
     words.weights_grow(sweep.precision, even_sum.size)
-    mul_monotonic(sweep.start_order - sweep.order, 1 << 49, weight(sweep.precision))
+    mul_monotonic(sweep.start_order - sweep.order, max_start_order, weight(sweep.precision))
   }
 
   if sweep.order % 2 == 0 { words.add(edit even_sum, sweep.current) }

@@ -6,6 +6,9 @@ const first_guard_bits = 32
 // How many pairs of runs to try. Each has twice the guard bits of the one before.
 pub type Attempts = Int where 1 <= it <= 32
 
+// The last of 32 attempts has this many.
+pub type GuardBits = Int where first_guard_bits <= it <= first_guard_bits << 31
+
 pub data NotSettled { attempts: Attempts }
 
 pub NotSettled is Shown {
@@ -22,7 +25,7 @@ pub fn agreed(take coarse: Integer?, fine: Integer?) -> Integer? {
 }
 
 // Calls `attempt` with more and more guard bits, until its two runs agree.
-pub fn settle<T: Owned>(attempts: Attempts, attempt: fn(Size) -> T?) -> T fails NotSettled {
+pub fn settle<T: Owned>(attempts: Attempts, attempt: fn(GuardBits) -> T?) -> T fails NotSettled {
   for done in 0..attempts {
     if take attempt(first_guard_bits << done) is some(settled) { return settled }
   }

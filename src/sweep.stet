@@ -18,8 +18,11 @@ pub data Ratio { numerator: Nat, denominator: Nat }
   where not numerator.is_zero() and not denominator.is_zero()
 
 // No plan comes near either limit. They keep sums of orders, and counts of bits, inside an Int.
-pub type StartOrder = Int where 1 <= it <= 1 << 49
-pub type Precision = Int where 2 <= it <= 1 << 40
+pub const max_start_order = 1 << 49
+pub const max_precision = 1 << 40
+
+pub type StartOrder = Int where 1 <= it <= max_start_order
+pub type Precision = Int where 2 <= it <= max_precision
 
 // The number 2k / x for the current order k, which is `factor / (2^(64 point) * divisor)`. Going
 // down an order takes `decrement` off the factor exactly, so no error builds up in it.
@@ -249,11 +252,9 @@ fn raised(exponent: Exponent, count: Int) -> Exponent {
 pub fn Sweep.descend_to(edit self, order: Int) {
   require order >= -1
   claim @order == min(order, old @order)
-  claim terminates
 
-  while @order > order {
-    invariant @continues(old self) and @order >= min(order, old @order) and @order <= old @order
-    decreases @order - order
+  for left in reverse min(order, @order)..@order {
+    invariant @continues(old self) and @order == left
 
     _ = @step()
   }
