@@ -12,7 +12,7 @@ must only panic explicitly
 import big
 import ./src/argument
 import ./src/fixed { has_shape }
-import ./src/orders { Request, mirrored, two_runs_gave }
+import ./src/orders { Request, gave_up_after, mirrored, two_runs_gave }
 import ./src/roots { is_found_zero }
 import ./src/settling
 
@@ -55,6 +55,8 @@ pub fn values(
     }
   }
 
+  claim if fails { gave_up_after(attempts) }
+
   orders.evaluate(x, Request { quantity: :value, first, count, digits }, attempts)
 }
 
@@ -83,6 +85,8 @@ pub fn slopes(
     }
   }
 
+  claim if fails { gave_up_after(attempts) }
+
   orders.evaluate(x, Request { quantity: :slope, first, count, digits }, attempts)
 }
 
@@ -103,6 +107,8 @@ pub fn zeros(
   claim if succeeds {
     every i in 0..count { is_found_zero(order, first + i, digits, result[i]) }
   }
+
+  claim if fails { roots.zero failed _ }
 
   var found = List<Fixed>()
   for index in first..first + count {

@@ -51,6 +51,11 @@ pub spec fn mirrored(number: Fixed, x: Argument, power: Int) -> Int {
   }
 }
 
+// Says whether this many pairs of runs were compared, and none agreed.
+pub spec fn gave_up_after(attempts: Int) -> Bool {
+  compare_runs.calls.size == attempts and every compare_runs returned numbers { numbers is none }
+}
+
 pub fn evaluate(x: Argument, request: Request, attempts: Attempts) -> List<Fixed> fails NotSettled {
   claim if succeeds { has_shape(result, request.count, request.digits) }
   claim if x.numerator.value() == 0 {
@@ -66,6 +71,8 @@ pub fn evaluate(x: Argument, request: Request, attempts: Attempts) -> List<Fixed
       two_runs_gave(x, request.quantity, request.digits, order, mirrored(result[i], x, power))
     }
   }
+
+  claim if fails { gave_up_after(attempts) }
 
   if request.count == 0 { return [] }
 
@@ -133,6 +140,8 @@ fn compare_runs(x: Argument, request: Request, plans: Plans) -> List<Fixed>? {
       )
     }
   }
+
+  claim if result is none { last settling.agreed returned none }
 
   highest_order = request.first + request.count - 1
   var coarse = Run.new(distance(x), request.quantity, highest_order, request.digits, plans.coarse)

@@ -47,6 +47,10 @@ pub fn zero(order: Order, index: Size, digits: Digits, attempts: Attempts) -> Fi
   claim before approach(at, start, _) { at == order and start == first_guess(order, index) }
   claim before compare_runs(_, rough, _, _) { last approach returned found and found == rough }
 
+  claim if fails {
+    compare_runs.calls.size == attempts and every compare_runs returned units { units is none }
+  }
+
   start = first_guess(order, index)
   units = settling.settle(attempts, guard_bits => {
     rough = approach(order, start, (plan.bits_for(digits) + guard_bits) / 3 + 4)
@@ -78,6 +82,8 @@ fn compare_runs(order: Order, rough: Estimate, digits: Digits, plans: Plans) -> 
       estimate == rough
     }
   }
+
+  claim if result is none { last settling.agreed returned none }
 
   (coarse, _) = correct(order, rough, plans.coarse)
   (fine, _) = correct(order, coarse, plans.fine)
