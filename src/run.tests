@@ -5,19 +5,22 @@ fn ratio(numerator: u64, places: Size) -> Ratio {
   Ratio { numerator: Nat.from_u64(numerator), denominator: Nat.from_u64(10).pow(places) }
 }
 
-// Returns the value at an order before it's rounded, in units of 2^-256 of the last digit.
+// Returns the quantity at an order before it's rounded, in units of 2^-256 of the last digit.
 fn Run.unrounded(edit self, order: Size) -> Integer {
   if order > @plan.start_order { return Integer.from_int(0) }
 
-  @sweep.descend_to(order)
-  words.to_integer(@sweep.current).shl(256).shr(-64 * @sweep.exponent)
+  @sweep.descend_to(order - Int(@quantity is :slope))
+  var value = words.to_integer(@sweep.current)
+  if @quantity is :slope { value = value.sub(words.to_integer(@sweep.two_above)) }
+  value.shl(256).shr(-64 * @sweep.exponent)
 }
 
 // Returns how many bits beyond the last digit are right at every order.
-fn good_bits(x: Ratio, digits: Digits, guard_bits: Size) -> Int {
+fn good_bits(x: Ratio, quantity: Quantity, digits: Digits, guard_bits: Size) -> Int {
   finer = Plan.new(x, :values, digits, guard_bits + 200)
-  var run = Run.new(x, :value, finer.start_order, digits, Plan.new(x, :values, digits, guard_bits))
-  var reference = Run.new(x, :value, finer.start_order, digits, finer)
+  var run =
+    Run.new(x, quantity, finer.start_order, digits, Plan.new(x, :values, digits, guard_bits))
+  var reference = Run.new(x, quantity, finer.start_order, digits, finer)
   var worst = 0
   for order in reverse 0..=finer.start_order {
     worst = max(worst, run.unrounded(order).sub(reference.unrounded(order)).magnitude.bit_length())
@@ -29,10 +32,10 @@ fn good_bits(x: Ratio, digits: Digits, guard_bits: Size) -> Int {
 type Places = Int where 0 <= it <= 30
 
 test "a run is right to well past its guard bits" (top: u8, places: Places, digits: u8) {
-  expect good_bits(ratio(u64(top) + 1, places), digits, 32) >= 32 + 4
+  expect good_bits(ratio(u64(top) + 1, places), each(Quantity.all), digits, 32) >= 32 + 4
 }
 
 // The precision goes up a word at a time, so some count of digits in any 20 has the least to spare.
 test "a long run is right to well past its guard bits" {
-  expect good_bits(ratio(20_000_123, 3), each(0..20), 32) >= 32 + 4
+  expect good_bits(ratio(20_000_123, 3), each(Quantity.all), each(0..20), 32) >= 32 + 4
 }

@@ -42,6 +42,18 @@ fn gaps_shrink(zeros: [Fixed]) -> Bool {
   true
 }
 
+// By Sturm's theorem, J_n has as many zeros below x as J_n(x), J_n+1(x), … has changes of sign.
+fn has_its_number(order: Size, index: Size) -> Bool {
+  x = number("{bessel.zeros(order, 1, 0, first: index)[0]}") + 1
+  values = bessel.values(Argument.from_int(x), x - order + 1, 20, first: order)
+  var changes = 0
+  for i in 1..values.size {
+    changes += Int(values[i].units.negative != values[i - 1].units.negative)
+  }
+
+  changes == index
+}
+
 fn report(name: Str, has_passed: Bool) -> Size {
   Console.print("{if has_passed { "ok" } else { "WRONG" }}: {name}")
   Int(not has_passed)
@@ -57,5 +69,7 @@ fn main() -> u8 {
   wrong += report("a run to 1,000 digits", squares_add_up(2_000, 4_000, 1_000))
   wrong += report("1,000 zeros", gaps_shrink(bessel.zeros(2, 1_000, 30)))
   wrong += report("zeros of order a billion", gaps_shrink(bessel.zeros(1_000_000_000, 50, 30)))
+  wrong += report("the first zero of order a million", has_its_number(1_000_000, 1))
+  wrong += report("its 100,000th zero", has_its_number(1_000_000, 100_000))
   u8(wrong > 0)
 }

@@ -47,6 +47,26 @@ test "no zero is skipped or repeated" {
   expect crossed == 20
 }
 
+// By Sturm's theorem, J_n has as many zeros below x as J_n(x), J_n+1(x), … has changes of sign.
+// From order x up, they're all positive.
+fn zeros_below(order: Size, x: Size) -> Size {
+  if x <= order { return 0 }
+
+  values = bessel.values(Argument.from_int(x), x - order + 1, 20, first: order)
+  is_negative = values.map(value => value.units.negative)
+  var changes = 0
+  for i in 1..is_negative.size { changes += Int(is_negative[i] != is_negative[i - 1]) }
+  changes
+}
+
+type Wide = Int where 0 <= it <= 3_000
+
+test "a zero has as many below it as its number says" (order: Wide, skipped: Wide) {
+  zero = bessel.zeros(order, 1, 0, first: skipped + 1)[0].units.to_int() else panic("it's small")
+  expect zeros_below(order, zero - 1) == skipped
+  expect zeros_below(order, zero + 1) == skipped + 1
+}
+
 test "the zeros of neighboring orders take turns" (order: u16) {
   lower = bessel.zeros(order, 4, 8).map(zero => zero.to_float())
   upper = bessel.zeros(Int(order) + 1, 3, 8).map(zero => zero.to_float())
