@@ -113,7 +113,6 @@ pub fn zeros(
   var found = List<Fixed>()
   for index in first..first + count {
     invariant found.size == index - first
-    invariant every i, zero in found { is_found_zero(order, first + i, digits, zero) }
 
     found.push(roots.zero(order, index, digits, attempts))
   }

@@ -44,10 +44,7 @@ pub fn Argument.from_ratio(numerator: Integer, denominator: Integer) -> Argument
 
   // A numerator that fits in a word makes the recurrence much faster.
   (above, below) = reduced(numerator.magnitude, denominator.magnitude)
-  proof {
-    mul_monotonic(top, limit * bottom, below.value())
-    scaling_keeps_order(above.value(), limit * below.value(), bottom)
-  }
+  proof mul_monotonic(top, limit * bottom, below.value())
 
   Argument {
     numerator: Integer.from_sign_and_magnitude(numerator.negative != denominator.negative, above),

@@ -148,9 +148,6 @@ fn compare_runs(x: Argument, request: Request, plans: Plans) -> List<Fixed>? {
   var fine = Run.new(distance(x), request.quantity, highest_order, request.digits, plans.fine)
   var numbers = List<Fixed>()
   for order in reverse request.first..highest_order + 1 {
-    invariant coarse.can_read(order - 1) and fine.can_read(order - 1)
-    invariant coarse.is_for(distance(x), request.quantity, request.digits, plans.coarse)
-    invariant fine.is_for(distance(x), request.quantity, request.digits, plans.fine)
     invariant numbers.size == highest_order + 1 - order
     invariant every i, number in numbers {
       two_runs_gave(x, request.quantity, request.digits, highest_order - i, number.units.value())

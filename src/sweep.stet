@@ -145,7 +145,6 @@ pub fn Sweep.new(x: Ratio, start_order: StartOrder, precision: Precision) -> Swe
   proof {
     big.value_of_zeros(zero)
     big.value_after_store(zero, precision - 1, 1)
-    words.weights_grow(precision - 1, precision)
     words.weights_grow(precision, zero.size)
   }
 
@@ -218,7 +217,6 @@ inline fn Sweep.step_with(
   words.subtract(edit factor, @coefficient.decrement[..factor_size])
   excess = words.excess(next, precision)
   spec grown = value_of(next)
-  prove @two_above == next and @coefficient.factor == factor
   swap(edit @two_above, edit @above)
   swap(edit @above, edit @current)
   @order -= 1

@@ -75,7 +75,6 @@ pub inline fn excess(number: [u64], size: Size) -> Size {
   claim result == 0 or not fits(value_of(number), size + result - 1)
 
   var needed = number.size
-  prove number[..needed] == number
   while needed > size and number[needed - 1] == sign_word(number[..needed - 1]) {
     invariant size <= needed <= number.size and value_of(number[..needed]) == value_of(number)
 
@@ -100,10 +99,9 @@ pub inline fn add(edit total: [u64], term: [u64]) {
     invariant unsigned_value(total[..i]) + weight(i) * carry
       == unsigned_value((old total)[..i]) + unsigned_value(term[..i])
 
-    spec (before, carried) = (total, carry)
+    spec carried = carry
     (total[i], carry) = add_with_carry(total[i], term[i], carry)
     proof {
-      prove total[..i] == before[..i]
       one_more_word(total, i)
       one_more_word(old total, i)
       one_more_word(term, i)
@@ -118,7 +116,6 @@ pub inline fn add(edit total: [u64], term: [u64]) {
   prove total[..total.size] == total
     and (old total)[..total.size] == old total
     and term[..total.size] == term
-  prove carry == 0 or carry == 1
 }
 
 // Subtracts numbers of the same size, and drops the last borrow.
@@ -152,9 +149,6 @@ pub inline fn subtract(edit total: [u64], term: [u64]) {
     }
   }
 
-  prove total[..total.size] == total
-    and (old total)[..total.size] == old total
-    and term[..total.size] == term
   prove carry == 0 or carry == 1
 }
 
@@ -169,11 +163,7 @@ pub fn drop_words(edit number: [u64], count: Size) {
   number[kept..].fill(sign)
   proof {
     signed_split(old number, count)
-    top_bit_is_sign(old number)
-    top_bit_is_sign((old number)[count..])
-    prove number[..kept] == (old number)[count..]
     sign_extension(number, kept, number.size)
-    prove number[..number.size] == number
   }
 }
 
@@ -212,12 +202,10 @@ pub inline fn multiply_by_rows(edit product: [u64], number: [u64], factor: [u64]
     product[kept + j] = add_row(edit product[j - point..kept + j], number, factor[j], 0)
     proof {
       one_more_word(product[j - point..], number.size)
-      prove product[..j - point] == before[..j - point]
       whole_row(before[..kept + j], product[..kept + j + 1], number, factor, point, j)
     }
   }
 
-  prove product[..product.size] == product and factor[..factor.size] == factor
   correct_sign(edit product, number, factor, point)
 }
 
@@ -244,10 +232,7 @@ inline fn correct_sign(edit product: [u64], number: [u64], factor: [u64], point:
   claim is_close(value_of(product), value_of(number) * unsigned_value(factor), point)
 
   if sign_word(number) != 0 { subtract(edit product[number.size - point..], factor) }
-  proof {
-    prove product[..number.size - point] == (old product)[..number.size - point]
-    signed_product(old product, product, number, factor, point)
-  }
+  proof signed_product(old product, product, number, factor, point)
 }
 
 // Adds `number * word + carry` to `total`, all unsigned, and returns the word that's carried out.
@@ -286,9 +271,6 @@ inline fn add_row(edit total: [u64], number: [u64], word: u64, carry: u64) -> u6
     }
   }
 
-  prove total[..total.size] == total
-    and (old total)[..total.size] == old total
-    and number[..total.size] == number
   high
 }
 
@@ -317,7 +299,6 @@ pub fn Divisor.new(word: u64) -> Divisor {
   claim result.word() == word
 
   shift = word.leading_zeros()
-  proof shift_to_top(word)
   shifted = word << shift
   (reciprocal, _) = (~shifted).div_wide(u64.max_value(), shifted)
   Divisor { shifted, shift, reciprocal }
@@ -335,6 +316,8 @@ pub inline fn divide(edit number: [u64], divisor: Divisor) {
   spec var left = ones * (divisor.word() - 1)
   for i in reverse 0..number.size {
     invariant number[..i] == (old number)[..i]
+
+    // `left` is the true remainder of the words that are done.
     invariant 0 <= left < divisor.word() and remainder == left * scale
     invariant extended(number[i..], ones) * divisor.word() + left
       == extended((old number)[i..], ones)
@@ -355,15 +338,9 @@ pub inline fn divide(edit number: [u64], divisor: Divisor) {
       prove number[i + 1..] == before[i + 1..]
       extend_down(number, i, ones)
       extend_down(old number, i, ones)
-      multiply_both_sides(
-        extended(number[i..], ones),
-        number[i] + (1 << 64) * extended(before[i + 1..], ones),
-        divisor.word(),
-      )
     }
   }
 
-  prove number[0..] == number and (old number)[0..] == old number
   proof nearer_zero(extended(number, ones), value_of(old number), divisor.word())
 }
 
@@ -379,11 +356,8 @@ inline fn Divisor.divide_pair(self, high: u64, low: u64) -> (u64, u64) {
   spec whole = @reciprocal.mul_high(high) + high + carry
   spec exact = (1 << 64) * high + low - (whole + 1) * @shifted
   proof {
-    big.word_product_splits(@reciprocal, high)
     guess_is_close(@shifted, @reciprocal, high, low, whole, fraction)
-    big.word_product_splits(guess, @shifted)
     if whole + 1 == 1 << 64 {
-      prove guess == 0
       multiply_both_sides(whole + 1, 1 << 64, @shifted)
       prove left == low and exact < 0
     } else {
@@ -401,7 +375,6 @@ inline fn Divisor.divide_pair(self, high: u64, low: u64) -> (u64, u64) {
     prove quotient == if left > fraction { whole } else { whole + 1 }
     prove remainder == if left > fraction { exact + @shifted } else { exact }
     prove quotient * @shifted + remainder == (1 << 64) * high + low
-    scaling_keeps_order(quotient, u64.max_value(), @shifted)
   }
 
   if remainder >= @shifted { (quotient +% 1, remainder -% @shifted) } else { (quotient, remainder) }
@@ -420,12 +393,8 @@ pub fn into_integer(take number: List<u64>) -> Integer {
 
   is_negative = sign_word(number) != 0
   if is_negative { negate(edit number) }
-  spec trimmed = unsigned_value(number)
   while number.last() == 0 {
-    invariant unsigned_value(number) == trimmed
-
     proof one_more_word(number, number.size - 1)
-    prove number[..number.size] == number
     _ = number.pop()
   }
 
@@ -453,7 +422,6 @@ pub fn from_nat(number: Nat, size: Size) -> List<u64> {
   proof {
     split(words, number.limbs.size)
     big.value_of_zeros(words[number.limbs.size..])
-    prove words[..number.limbs.size] == number.limbs
   }
 
   words

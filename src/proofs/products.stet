@@ -21,16 +21,9 @@ proof fn skipped_words(number: [u64], word: u64, skipped: Int) {
     (unsigned_value(number[..skipped - 1]), number[skipped - 1], weight(skipped - 1))
   split(number, skipped)
   one_more_word(number, skipped - 1)
-  big.word_product_splits(last, word)
-  multiply_both_sides(
-    unsigned_value(number),
-    low + place * last + weight(skipped) * unsigned_value(number[skipped..]),
-    word,
-  )
   multiply_both_sides(last * word, (1 << 64) * last.mul_high(word) + (last *% word), place)
   multiply_both_sides(weight(skipped), (1 << 64) * place, last.mul_high(word))
   product_grows(low, word, place, 1 << 64)
-  product_grows(last *% word, place, 1 << 64, place)
 }
 
 proof fn short_row(before: [u64], after: [u64], number: [u64], factor: [u64], point: Int, j: Int) {
@@ -48,8 +41,6 @@ proof fn short_row(before: [u64], after: [u64], number: [u64], factor: [u64], po
   weights_multiply(skipped, j)
   loss = unsigned_value(number) * factor[j] - row * weight(skipped)
   product_grows(loss, weight(j), 2 * weight(skipped), weight(j))
-  multiply_both_sides(weight(point), weight(skipped) * weight(j), row)
-  multiply_both_sides(unsigned_value(after), unsigned_value(before) + row, weight(point))
   multiply_both_sides(
     unsigned_value(factor[..j + 1]),
     unsigned_value(factor[..j]) + weight(j) * factor[j],
@@ -71,18 +62,7 @@ proof fn whole_row(before: [u64], after: [u64], number: [u64], factor: [u64], po
   split(after, at)
   one_more_word(factor, j)
   weights_multiply(at, point)
-  multiply_both_sides(unsigned_value(after[at..]), unsigned_value(before[at..]) + row, weight(at))
   multiply_both_sides(weight(j), weight(at) * weight(point), row)
-  multiply_both_sides(
-    unsigned_value(after),
-    unsigned_value(before) + weight(at) * row,
-    weight(point),
-  )
-  multiply_both_sides(
-    unsigned_value(factor[..j + 1]),
-    unsigned_value(factor[..j]) + weight(j) * factor[j],
-    unsigned_value(number),
-  )
 }
 
 // The words of a product from the point up are enough to hold it.
@@ -106,8 +86,6 @@ proof fn top_of_product(number: [u64], factor: [u64], point: Int, product: [u64]
   )
   quotient_bound(exact, weight(point), weight(product.size))
   prove unsigned_value(product) == exact / weight(point)
-  prove is_floor(unsigned_value(product), exact, weight(point))
-  scaling_keeps_order(0, point, weight(point))
 }
 
 // Even when it's too low, a product fits in the words that it's given.
@@ -129,12 +107,7 @@ proof fn product_fits(
   weights_multiply(size, factor_size)
   weights_multiply(size + factor_size - point, point)
   weights_grow(point, size)
-  mul_monotonic(-weight(size), 2 * number, factor)
-  mul_monotonic(2 * number, weight(size), factor)
-  mul_monotonic(factor, weight(factor_size) - 1, weight(size))
-  mul_monotonic(point, 1 << 62, unit)
   scaling_keeps_order(2 * product, room, unit)
-  scaling_keeps_order(2 * product, -room, unit)
 }
 
 proof fn signed_product(before: [u64], after: [u64], number: [u64], factor: [u64], point: Int) {
@@ -165,17 +138,8 @@ proof fn signed_product(before: [u64], after: [u64], number: [u64], factor: [u64
     product = unsigned_value(before) - weight(at) * unsigned_value(factor)
     weights_multiply(at, point)
     weights_multiply(at, factor.size)
-    multiply_both_sides(weight(number.size), weight(at) * weight(point), unsigned_value(factor))
-    multiply_both_sides(
-      value_of(number),
-      unsigned_value(number) - weight(number.size),
-      unsigned_value(factor),
-    )
     product_fits(product, value_of(number), unsigned_value(factor), number.size, factor.size, point)
     split(before, at)
     split(after, at)
-    scaling_keeps_order(unsigned_value(after[at..]), top, weight(at))
-    scaling_keeps_order(unsigned_value(after[at..]), top + weight(factor.size), weight(at))
-    prove value_of(after) == product
   }
 }

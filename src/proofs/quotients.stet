@@ -9,9 +9,6 @@ spec fn extended(number: [u64], ones: Int) -> Int {
 proof fn extend_down(number: [u64], at: Int, ones: Int) {
   require 0 <= at < number.size
   claim extended(number[at..], ones) == number[at] + (1 << 64) * extended(number[at + 1..], ones)
-
-  big.value_split_at_limb(number, at)
-  next_weight(number.size - at - 1)
 }
 
 pub proof fn shift_to_top(word: u64) {
@@ -19,8 +16,6 @@ pub proof fn shift_to_top(word: u64) {
 
   spec shift = word.leading_zeros()
   claim shift < 64 and 1 << 63 <= word * (1 << shift) <= (1 << 64) - (1 << shift)
-
-  cases shift
 }
 
 // Shifting a word moves its top bits into the space below a shifted remainder.
@@ -33,12 +28,7 @@ proof fn shifted_pair(remainder: u64, word: u64, shift: Shift, left: Int, diviso
   claim high < divisor * (1 << shift)
 
   top = (word >> 1) >> (63 - shift)
-  prove (1 << 64) * top + (word <<% shift) == word * (1 << shift) and top < 1 << shift by {
-    cases shift
-  }
-
-  prove high == remainder + top by { cases shift }
-  scaling_keeps_order(left, divisor, 1 << shift)
+  prove (1 << 64) * top + (word <<% shift) == word * (1 << shift) and top < 1 << shift
 }
 
 proof fn unshifted_remainder(
@@ -54,9 +44,6 @@ proof fn unshifted_remainder(
   require quotient * (divisor * scale) + remainder == dividend * scale
 
   claim 0 <= left < divisor and remainder == left * scale
-
-  scaling_keeps_order(left, divisor, scale)
-  scaling_keeps_order(left, 0, scale)
 }
 
 // This is Möller and Granlund's theorem 2, on the remainder that their first guess leaves.
@@ -79,26 +66,18 @@ proof fn guess_is_close(
 
   slack = (1 << 128) - (base + reciprocal) * divisor
   multiply_both_sides(base * whole + fraction, (base + reciprocal) * high + low, divisor)
+
+  // The bounds come from bounding each product here.
   prove base * left == high * slack + low * (base - divisor) + fraction * divisor - base * divisor
   product_grows(high, slack, divisor - 1, divisor)
   product_grows(low, base - divisor, base - 1, base - divisor)
-  product_grows(fraction, divisor, fraction, base - 1)
   product_grows(base - fraction, divisor, base - fraction, base - 1)
   most = max(base - divisor, fraction)
-  mul_monotonic(fraction, most, divisor)
   mul_monotonic(base - divisor, most, base - divisor)
-  scaling_keeps_order(whole, base, divisor)
 }
 
 // A quotient has its dividend's sign, and is no farther from zero.
 pub proof fn nearer_zero(quotient: Int, dividend: Int, divisor: Int) {
   require divisor >= 1, is_floor(quotient, dividend, divisor)
   claim if dividend < 0 { dividend <= quotient < 0 } else { 0 <= quotient <= dividend }
-
-  scaling_keeps_order(quotient, 0, divisor)
-  if quotient >= 0 {
-    mul_monotonic(1, divisor, quotient)
-  } else {
-    mul_monotonic(1, divisor, -quotient - 1)
-  }
 }

@@ -26,8 +26,6 @@ proof fn one_more_past_tie(number: [u64], point: Int, count: Int, word: u64) {
     == word + if count == 0 { -(1 << 63) } else { (1 << 64) * past_tie(number, point, count) }
 
   words.next_weight(count)
-  if count > 0 { words.next_weight(count - 1) }
-  multiply_both_sides(weight(count + 1), (1 << 64) * weight(count), words_from(number, point))
 }
 
 proof fn flipped_word(word: u64) {
@@ -44,20 +42,13 @@ proof fn read_past_point(number: [u64], point: Int, count: Int) {
 
   claim is_floor(words_from(number, point - count), exact.top * weight(count), exact.bottom)
 
-  (value, found) = (value_of(number), words_from(number, point - count))
   if point < 0 {
     words.weights_multiply(-point, count)
-    multiply_both_sides(weight(count - point), weight(-point) * weight(count), value)
   } else if point < count {
     words.weights_multiply(count - point, point)
-    multiply_both_sides(weight(count), weight(count - point) * weight(point), value)
   } else {
-    below = weight(point - count)
     words.words_from_is_floor(number, point - count)
     words.weights_multiply(point - count, count)
-    multiply_both_sides(weight(point), below * weight(count), found)
-    scaling_keeps_order(found * below, value, weight(count))
-    scaling_keeps_order(value, found * below + below, weight(count))
   }
 }
 
@@ -75,10 +66,6 @@ proof fn compare_gap(number: [u64], point: Int, count: Int, word: Int, guard_bit
   offset_from_words(number, point, count)
   prove 2 * word * bottom <= gap * place <= 2 * (word + 1) * bottom
   mul_monotonic(2 * word * bottom, gap * place, scale)
-  mul_monotonic(gap * place, 2 * (word + 1) * bottom, scale)
-  scaling_keeps_order((word + 1) * scale, place, bottom)
-  scaling_keeps_order(word * scale, place, bottom)
-  scaling_keeps_order(gap * scale, 2 * bottom, place)
 }
 
 proof fn offset_from_words(number: [u64], point: Int, count: Int) {
@@ -92,9 +79,6 @@ proof fn offset_from_words(number: [u64], point: Int, count: Int) {
 
   read_past_point(number, point, count)
   words.next_weight(count - 1)
-  multiply_both_sides(weight(count), (1 << 64) * weight(count - 1), exact.bottom)
-  scaling_keeps_order(offset, 0, weight(count))
-  scaling_keeps_order(past_tie(number, point, count), 0, exact.bottom)
 }
 
 // Counting the zeros before the first bit that's set compares the gap with 2^-guard_bits.
@@ -111,20 +95,15 @@ proof fn compare_bits(word: u64, at: Int, guard_bits: Int) {
 
   zeros = word.leading_zeros()
   words.shift_to_top(word)
-  words.next_weight(at)
   big.limb_place_value(at)
   big.power_of_two_is_shift(zeros)
   big.exponents_add(2, 64 * at, zeros)
   known = big.power(2, 64 * at + zeros)
-  multiply_both_sides(known, weight(at) * (1 << zeros), word)
   mul_monotonic(1 << 63, word * (1 << zeros), weight(at))
   mul_monotonic((word + 1) * (1 << zeros), 1 << 64, weight(at))
   if 64 * at + zeros >= guard_bits {
     big.power_of_two_is_monotonic(guard_bits, 64 * at + zeros)
     mul_monotonic(scale, known, word + 1)
-  } else {
-    big.power_of_two_is_monotonic(64 * at + zeros + 1, guard_bits)
-    mul_monotonic(2 * known, scale, word)
   }
 }
 
@@ -136,7 +115,6 @@ proof fn all_bits_match(number: [u64], point: Int, count: Int, guard_bits: Int) 
     read_past_point(number, point, 0)
   } else {
     big.limb_place_value(count)
-    big.power_of_two_is_monotonic(guard_bits, 64 * count)
     compare_gap(number, point, count, 0, guard_bits)
   }
 }
@@ -155,14 +133,10 @@ proof fn decide_rounding(number: [u64], point: Int, guard_bits: Int) {
   offset_from_words(number, point, 1)
   if exact.top >= 0 {
     division_is_unique(exact.top, exact.bottom, whole, left)
-  } else if left == 0 {
-    division_is_unique(-exact.top, exact.bottom, -whole, 0)
-  } else {
+  } else if left > 0 {
     division_is_unique(-exact.top, exact.bottom, -whole - 1, exact.bottom - left)
   }
 
-  prove magnitude(2 * (magnitude(exact.top) % exact.bottom) - exact.bottom)
-    == tie_gap(number, point)
   prove exact.bottom - 2 * magnitude(exact.top - rounded_half_up(number, point) * exact.bottom)
     == tie_gap(number, point)
 }
@@ -183,12 +157,6 @@ proof fn copied_words(number: [u64], point: Int, whole: [u64], count: Int) {
     at = count - 1
     copied_words(number, point, whole, at)
     words.one_more_word(whole, at)
-    multiply_both_sides(
-      words_from(number, point + at),
-      whole[at] + (1 << 64) * words_from(number, point + count),
-      weight(at),
-    )
-    multiply_both_sides(weight(count), (1 << 64) * weight(at), words_from(number, point + count))
   }
 }
 
@@ -200,6 +168,4 @@ proof fn whole_part(number: [u64], point: Int, whole: [u64]) {
   copied_words(number, point, whole, whole.size)
   copied_words(number, point, whole, whole.size - 1)
   words.next_weight(whole.size - 1)
-  prove whole[..whole.size] == whole
-  cases value_of(number) < 0
 }

@@ -28,9 +28,7 @@ proof fn new_value(sweep: Sweep, product: Int, multiple: Int) {
   room_to_subtract(
     product, current, factor, sweep.precision, coefficient.factor.size, coefficient.point,
   )
-  multiply_both_sides(factor, sweep.order * decrement, current)
   if coefficient.divisor is not none {
-    multiply_both_sides(decrement, 2 * bottom, sweep.order * current)
     prove -top < error <= 0
     words.nearer_zero(multiple, product, top)
     mul_monotonic(magnitude(error), top, unit)
@@ -74,11 +72,7 @@ proof fn room_to_subtract(
   words.weights_multiply(size + factor_size - point, point)
   words.weights_grow(point, size)
   mul_monotonic(-weight(size), 2 * value, factor)
-  mul_monotonic(2 * value, weight(size), factor)
   mul_monotonic(factor + unit, weight(factor_size) - 1, weight(size))
-  mul_monotonic(point, 1 << 62, unit)
-  scaling_keeps_order(2 * product, room, unit)
-  scaling_keeps_order(2 * product, -room, unit)
 }
 
 // The error from multiplying by `order * decrement / unit`, in place of `2 order bottom / top`.
@@ -100,12 +94,9 @@ proof fn fraction_error(
 
   claim magnitude(error) * unit <= (slack * unit + order * magnitude(value)) * top
 
-  left = 2 * bottom * unit - decrement * top
-  prove error * unit == -loss * top - order * value * left
+  // One part comes from cutting the product short, and the other from rounding the decrement.
+  prove error * unit == -loss * top - order * value * (2 * bottom * unit - decrement * top)
   product_grows(loss, top, slack * unit, top)
-  mul_nonnegative(order, magnitude(value))
-  product_grows(order * magnitude(value), left, order * magnitude(value), top)
-  cases value >= 0, error >= 0
 }
 
 proof fn lowered_coefficient(
@@ -125,8 +116,6 @@ proof fn lowered_coefficient(
     after.divisor == before.divisor
 
   claim after.is_for(x, order - 1, precision)
-
-  scaling_keeps_order(0, order, unsigned_value(before.decrement))
 }
 
 // Dropping words takes just that many off what a value needs.
@@ -150,7 +139,6 @@ proof fn compare_with_half(value: Int, kept: Int, size: Int, dropped: Int) {
   half = (1 << 63) * weight(size - 1)
   words.next_weight(size - 1)
   words.weights_multiply(size, dropped)
-  multiply_both_sides(weight(size), 2 * half, weight(dropped))
   scaling_keeps_order(kept, half, weight(dropped))
   scaling_keeps_order(kept, -half, weight(dropped))
 }
@@ -162,7 +150,6 @@ proof fn more_slack(sweep: Sweep, next: Int, near: Int, gap: Int) {
   (top, unit) = (sweep.x.numerator.value(), weight(sweep.precision - 1))
   error = (next + value_of(sweep.above)) * top
     - 2 * sweep.order * sweep.x.denominator.value() * value_of(sweep.current)
-  product_grows(next - near, top, gap, top)
   mul_monotonic(magnitude(error - (next - near) * top), magnitude(error) + gap * top, unit)
 }
 
@@ -171,12 +158,10 @@ proof fn bits_and_words(value: Int, size: Int) {
   claim (big.bit_size(value) < 64 * size) == (2 * value < weight(size))
 
   big.limb_place_value(size)
-  prove big.power(2, 64 * size) == 2 * big.power(2, 64 * size - 1)
   if big.bit_size(value) < 64 * size {
     big.bit_size_upper_bound(value)
     big.power_of_two_is_monotonic(big.bit_size(value), 64 * size - 1)
   } else {
     big.bit_size_lower_bound(value)
-    big.power_of_two_is_monotonic(64 * size - 1, big.bit_size(value) - 1)
   }
 }

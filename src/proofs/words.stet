@@ -11,8 +11,6 @@ pub proof fn weights_multiply(a: Int, b: Int) {
 pub proof fn next_weight(count: Int) {
   require count >= 0
   claim weight(count + 1) == (1 << 64) * weight(count)
-
-  big.limb_place_value(count)
 }
 
 pub proof fn weights_grow(a: Int, b: Int) {
@@ -21,28 +19,19 @@ pub proof fn weights_grow(a: Int, b: Int) {
   claim if a < b { (1 << 64) * weight(a) <= weight(b) }
   decreases b
 
-  if a < b {
-    weights_grow(a, b - 1)
-    next_weight(b - 1)
-  }
+  if a < b { weights_grow(a, b - 1) }
 }
 
 proof fn split(number: [u64], at: Int) {
   require 0 <= at <= number.size
   claim unsigned_value(number)
     == unsigned_value(number[..at]) + weight(at) * unsigned_value(number[at..])
-
-  big.value_of_concat(number[..at], number[at..])
-  prove number[..at] + number[at..] == number
 }
 
 pub proof fn one_more_word(number: [u64], at: Int) {
   require 0 <= at < number.size
   claim unsigned_value(number[..at + 1]) == unsigned_value(number[..at]) + weight(at) * number[at]
   claim weight(at + 1) == (1 << 64) * weight(at)
-
-  big.prefix_value_step(number, at)
-  next_weight(at)
 }
 
 proof fn top_bit_is_sign(number: [u64]) {
@@ -51,18 +40,13 @@ proof fn top_bit_is_sign(number: [u64]) {
 
   top = number.size - 1
   one_more_word(number, top)
-  prove number[..top + 1] == number
-  scaling_keeps_order(number[top], 1 << 63, weight(top))
 }
 
 proof fn complement(number: [u64], flipped: [u64]) {
   require flipped.size == number.size, every i in 0..number.size { flipped[i] == ~number[i] }
   claim unsigned_value(number) + unsigned_value(flipped) == weight(number.size) - 1
 
-  if number.size > 0 {
-    complement(number[1..], flipped[1..])
-    next_weight(number.size - 1)
-  }
+  if number.size > 0 { complement(number[1..], flipped[1..]) }
 }
 
 pub proof fn signed_split(number: [u64], at: Int) {
@@ -71,7 +55,6 @@ pub proof fn signed_split(number: [u64], at: Int) {
 
   split(number, at)
   top_bit_is_sign(number)
-  top_bit_is_sign(number[at..])
   weights_multiply(at, number.size - at)
 }
 
@@ -89,7 +72,6 @@ proof fn spare_top_word(number: [u64], size: Int) {
 
   one_more_word(number, size - 1)
   (top, place) = (number[size - 1], weight(size - 1))
-  scaling_keeps_order(top, 0, place)
   scaling_keeps_order(top, u64.max_value(), place)
 }
 
@@ -111,10 +93,7 @@ pub proof fn low_words(number: [u64], size: Int) {
   claim value_of(number[..size]) == value_of(number)
   decreases number.size - size
 
-  if size == number.size {
-    prove number[..size] == number
-  } else {
-    next_weight(size)
+  if size < number.size {
     low_words(number, size + 1)
     spare_top_word(number, size + 1)
   }
@@ -131,28 +110,14 @@ proof fn peel_word(number: [u64], position: Int) {
       sign_of(number)
     }
 
-  prove number[0..] == number
-
-  if position < 0 {
-    next_weight(-position - 1)
-    multiply_both_sides(weight(-position), (1 << 64) * weight(-position - 1), value_of(number))
-  } else if position < number.size - 1 {
-    signed_split(number[position..], 1)
-    prove number[position..][1..] == number[position + 1..]
-  } else if position == number.size - 1 {
-    top_bit_is_sign(number)
-  }
+  if position == number.size - 1 { top_bit_is_sign(number) }
 }
 
 pub proof fn words_from_is_floor(number: [u64], position: Int) {
   require position >= 0
   claim is_floor(words_from(number, position), value_of(number), weight(position))
 
-  if position < number.size {
-    signed_split(number, position)
-  } else {
-    weights_grow(number.size, position)
-  }
+  if position < number.size { signed_split(number, position) }
 }
 
 pub proof fn limbs_needed(number: Nat, size: Int) {
