@@ -53,15 +53,43 @@ The recurrence starts above x, so its time grows in step with x, and that of a z
 Beyond the output, each run keeps about a dozen numbers, wherever it starts.
 
 ## What's proved, checked and tested
-**Proved,** of calls that return:
-- At zero, `values` never fails, order zero is exactly one, and every higher order is exactly zero.
-- A call that succeeds gives as many numbers as were asked for, each with the requested number of places.
-- Of two runs that are compared, one is always planned with a higher starting order and more words than the other.
+In short, the arithmetic and the comparison of two runs are proved. That the digits are those of the true Bessel function is only tested. The proofs assume the claims of Stet's `big` library.
 
-**Checked on every call:** away from zero, a number is returned only if both runs rounded to it. It's proved that this check can't be skipped. The change of sign for a negative argument comes after it, and is only tested.
+**Proved of `values`, `slopes` and `zeros`:**
+- Every call ends. One that succeeds gives as many numbers as were asked for, each with the requested number of places.
+- At zero, `values` and `slopes` never fail. Order zero is exactly one and every higher order is exactly zero. Order one's slope is a half (0 with no decimal places), and the others are zero.
+- A call fails only after `attempts` pairs of runs have each disagreed, or been too near a tie to round. For `zeros`, that's on one zero.
+- No index, sum or conversion in the package can fail. That leaves the four panics below.
+
+**Checked on every call,** and it's proved that the check can't be skipped:
+- Away from zero, each value or slope is what two runs rounded to, at its own order and at exactly the size of your argument. One run started from a higher order and had more words than the other. A run gives zero for an order above the one that it started from.
+- At a negative argument, just the odd values and the even slopes then change sign.
+- Each zero is what two corrections rounded to, in the search for the zero of its own number. Their sweeps stopped at your order, and differ in the same two ways.
+
+**Proved of the parts that both runs share:**
+- Sums and differences that fit their words are exact, and so are conversions to and from big integers. Division by a word rounds down. A product is never too high, and is too low by at most two units of its lowest word for each word after the point.
+- A sweep has its plan's starting order and precision. Each step follows the recurrence at the sweep's argument, to within the error that `Sweep.follows` gives, and never overflows.
+- Rescaling drops the same words from all three values, rounds them down, and counts what it dropped. A step drops no more than it has to.
+- Each step adds an even order's value to the normalizing sum without overflow, and rescales the sum with the values. The normalizing factor is 10^digits over the total, or half of that for slopes.
+- Rounding gives the nearest last digit, with the run's guard bits to spare. It holds back only when a number is that near a tie.
+- A sweep's three values never take more room than they began with. A step allocates nothing, unless 2k / x has 128 words or more after the point, which takes about 2,400 digits and a long argument or a zero.
+
+**Proved of arguments:** `from_ratio`, `from_int` and `from_fixed` take their number exactly, and refuse it only if it's beyond ±2⁴⁰ or its denominator is zero.
 
 **Only tested:**
-- That the digits are the true ones. Two runs could share a mistake, so results are compared with a plain power series, with published tables, and with mpmath at up to 10,000 digits and arguments of up to ten million.
-- That no zero is skipped or repeated.
-- That arguments are read exactly, and results are printed exactly.
-- The multiword arithmetic, the rescaling, the rounding, and that the working values don't grow. Indexes and sums that aren't proved safe are checked as they run.
+- That the digits are the true ones. No proof says that a run starts high enough, that its steps' errors add up to less than its guard bits, or that Newton's correction is right. So results are compared with a plain power series, with published tables, and with mpmath at up to 10,000 digits and arguments of up to ten million. A run's error is also measured against a finer run.
+- That ordinary calls do settle.
+- That no zero is skipped or repeated. Both runs start from one guess, so tests count the zeros below a result in two other ways.
+- That `parse` and `from_float` read their number exactly, that an argument is in lowest terms, and that results are printed exactly.
+- That a whole call keeps only a few working values. Calls of 100,000 steps run under a memory limit of 64 KB.
+
+**The four panics** check, as the call runs, what has no proof. No input is known to reach one.
+
+| Where | What it assumes |
+|-|-|
+| `plan.negligible_order` | The starting order, which is worked out in floats, is finite and at most about 2⁴⁸ |
+| `roots.went_astray` | Each estimate of a zero is finite and positive, and its sweep starts above the order |
+| `Run.new` | The normalizing total isn't zero |
+| `sweep.raised` | A sweep isn't rescaled by more than 2⁶⁰ words in all |
+
+The lemmas are in src/proofs/. `stet prove --list-claims` lists the claims.
