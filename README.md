@@ -58,7 +58,7 @@ In short, the arithmetic and the comparison of two runs are proved. That the dig
 **Proved of `values`, `slopes` and `zeros`:**
 - Every call ends. One that succeeds gives as many numbers as were asked for, each with the requested number of places.
 - At zero, `values` and `slopes` never fail. Order zero is exactly one and every higher order is exactly zero. Order one's slope is a half (0 with no decimal places), and the others are zero.
-- A call fails only after `attempts` pairs of runs have each disagreed, or been too near a tie to round. For `zeros`, that's on one zero.
+- A call fails only after `attempts` comparisons have each found no agreed answer. For `zeros`, that's on one zero.
 - No index, sum or conversion in the package can fail. That leaves the four panics below.
 
 **Checked on every call,** and it's proved that the check can't be skipped:
