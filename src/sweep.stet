@@ -171,7 +171,7 @@ pub fn Sweep.step(edit self) -> Size {
   @step_with(@precision, @coefficient.factor.size, @coefficient.point, words.multiply_by_library)
 }
 
-fn Sweep.step_in_place(edit self) -> Size {
+inline fn Sweep.step_in_place(edit self) -> Size {
   require @order >= 0
   claim @follows(old self, result) and @precision + result <= @current.size
   claim never allocates
