@@ -1,4 +1,4 @@
-import bessel { Argument, Fixed }
+import bessel { Argument, Fixed, NotSettled }
 import big { Integer }
 import ./series
 
@@ -83,4 +83,18 @@ test "J is zero at a zero, to as many digits" {
 test "the first zero of the highest order is right" {
   expect printed(bessel.zeros(1 << 40, 1, 20)) == "1099511646929.77600658552527527794"
   expect printed(bessel.zeros(1 << 40, 1, 0)) == "1099511646930"
+}
+
+// By the same expansion, these first zeros are 2142853636.4999999998973… and
+// 15384837006.5000000002126…, which are both within 2^-32 of a tie.
+test "a zero near a tie takes another attempt, and the caller is told if they run out" {
+  (order, nearest) = each((2_142_851_244, "2142853636"), (15_384_832_391, "15384837007"))
+  expect bessel.zeros(order, 1, 0, attempts: 1) fails NotSettled { attempts: 1 }
+  expect printed(bessel.zeros(order, 1, 0, attempts: 2)) == nearest
+}
+
+test "one zero that doesn't settle fails the whole call" {
+  order = 2_142_851_244
+  expect bessel.zeros(order, 2, 0, first: 2, attempts: 1) succeeds
+  expect bessel.zeros(order, 3, 0, attempts: 1) fails NotSettled { attempts: 1 }
 }
