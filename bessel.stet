@@ -108,7 +108,9 @@ pub fn zeros(
     every i in 0..count { is_found_zero(order, first + i, digits, result[i]) }
   }
 
+  // It only fails when the search for one zero has used up the caller's attempts.
   claim if fails { roots.zero failed _ }
+  claim before roots.zero(_, _, _, allowed) { allowed == attempts }
 
   var found = List<Fixed>()
   for index in first..first + count {
