@@ -3,7 +3,7 @@ import big { Integer, Nat }
 import ./fixed { Digits, Fixed, Order, limit, power_of_ten }
 import ./guess
 import ./plan { Plan, Plans }
-import ./rounding
+import ./rounding { Fraction }
 import ./settling { Attempts, NotSettled }
 import ./sweep { Ratio, Sweep }
 import ./words
@@ -28,9 +28,11 @@ pub spec fn is_found_zero(order: Int, index: Int, digits: Int, number: Fixed) ->
 spec fn two_runs_found(order: Int, digits: Int, units: Int) -> Bool {
   any Estimate.corrected(_, coarse) returned first {
     coarse.order == order
-      and first.0.has_nearest(digits, units)
+      and first.0.in_units(digits).has_nearest(units)
       and any Estimate.corrected(_, fine) returned second {
-        fine.order == order and second.0.has_nearest(digits, units) and fine.is_finer_than(coarse)
+        fine.order == order
+          and second.0.in_units(digits).has_nearest(units)
+          and fine.is_finer_than(coarse)
       }
   }
 }
@@ -153,13 +155,18 @@ fn Estimate.ratio(self) -> Ratio {
   Ratio { numerator: @scaled.magnitude, denominator: Nat.from_u64(1).shl(64 * @point) }
 }
 
-spec fn Estimate.has_nearest(self, digits: Int, units: Int) -> Bool {
-  rounding.with_point(@scaled.value() * big.power(10, digits), @point).has_nearest(units)
+spec fn Estimate.in_units(self, digits: Int) -> Fraction {
+  rounding.with_point(@scaled.value() * big.power(10, digits), @point)
 }
 
 // Returns the estimate in units of the last digit, or none if it's too near a tie to round.
 fn Estimate.rounded(self, digits: Digits, plan: Plan) -> Integer? {
-  claim if result is some(units) { @has_nearest(digits, units.value()) }
+  spec exact = @in_units(digits)
+  claim if result is some(units) {
+    exact.has_nearest(units.value()) and exact.rounds_to(units.value(), plan.guard_bits)
+  } else {
+    exact.is_near_tie(plan.guard_bits)
+  }
 
   units = @scaled.mul(power_of_ten(digits))
   size = units.magnitude.limbs.size
