@@ -167,6 +167,9 @@ pub fn Sweep.step(edit self) -> Size {
   require @order >= 0
   claim @follows(old self, result) and @precision + result <= @current.size
 
+  // The README promises that a step doesn't allocate below this many words.
+  claim before words.multiply_by_library(_, _, _, point) { point >= 128 }
+
   if @coefficient.point < min_words_for_library { return @step_in_place() }
   @step_with(@precision, @coefficient.factor.size, @coefficient.point, words.multiply_by_library)
 }
