@@ -1,5 +1,6 @@
 // Rounding is only safe if a run's error is below its last guard bit. Two runs that agree don't
 // show that, so these measure it against a run with 200 more.
+import ./plan { Plans }
 
 fn ratio(numerator: u64, places: Size) -> Ratio {
   Ratio { numerator: Nat.from_u64(numerator), denominator: Nat.from_u64(10).pow(places) }
@@ -16,10 +17,9 @@ fn Run.unrounded(edit self, order: Size) -> Integer {
 }
 
 // Returns how many bits beyond the last digit are right at every order.
-fn good_bits(x: Ratio, quantity: Quantity, digits: Digits, guard_bits: Size) -> Int {
-  finer = Plan.new(x, :values, digits, guard_bits + 200)
-  var run =
-    Run.new(x, quantity, finer.start_order, digits, Plan.new(x, :values, digits, guard_bits))
+fn good_bits(x: Ratio, quantity: Quantity, digits: Digits, plan: Plan) -> Int {
+  finer = Plan.new(x, :values, digits, plan.guard_bits + 200)
+  var run = Run.new(x, quantity, finer.start_order, digits, plan)
   var reference = Run.new(x, quantity, finer.start_order, digits, finer)
   var worst = 0
   for order in reverse 0..=finer.start_order {
@@ -29,13 +29,21 @@ fn good_bits(x: Ratio, quantity: Quantity, digits: Digits, guard_bits: Size) -> 
   256 - worst
 }
 
+// The fine run is only a check on the coarse one if its own error is far smaller.
+fn expect_sound_runs(x: Ratio, digits: Digits) {
+  quantity = each(Quantity.all)
+  plans = Plans.new(x, :values, digits, 32)
+  expect good_bits(x, quantity, digits, plans.coarse) >= 32 + 4
+  expect good_bits(x, quantity, digits, plans.fine) >= 32 + 64 + 4
+}
+
 type Places = Int where 0 <= it <= 30
 
 test "a run is right to well past its guard bits" (top: u8, places: Places, digits: u8) {
-  expect good_bits(ratio(u64(top) + 1, places), each(Quantity.all), digits, 32) >= 32 + 4
+  expect_sound_runs(ratio(u64(top) + 1, places), digits)
 }
 
 // The precision goes up a word at a time, so some count of digits in any 20 has the least to spare.
 test "a long run is right to well past its guard bits" {
-  expect good_bits(ratio(20_000_123, 3), each(Quantity.all), each(0..20), 32) >= 32 + 4
+  expect_sound_runs(ratio(20_000_123, 3), each(0..20))
 }
