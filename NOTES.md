@@ -3,7 +3,8 @@
 ## Open questions about the spec
 - **Are the requested digits decimal places or significant digits?** We take them as decimal places, since the spec asks for fixed point. So J₁₀₀(1), which is about 10⁻¹⁸⁹, is zero to 30 digits.
 - **Which Bessel functions?** We take those of the first kind, Jₙ, for whole orders from 0 up and a real argument. Those are the ones that are one or zero at zero.
-- **What does a caller supply for zeros?** The spec says "an argument and digit count", but a zero is itself an argument. We take an order, and which of its zeros are wanted. Zeros of the slopes aren't offered.
+- **What does a caller supply for zeros?** The spec says "an argument and digit count", but a zero is itself an argument. We take an order, and which of its zeros are wanted. Zeros of the slopes aren't offered, though sound in a rigid pipe needs them for every mode but the ring-shaped ones.
+- **Must every result come from the backward recurrence?** We take it that it must. So 100,000 zeros of J₀ would take about ten minutes, and a value at 10¹¹ over an hour, even at an order so high that it rounds to zero. An asymptotic formula could give those in seconds, but it has no two starting orders to compare.
 
 ## Rules that must always hold
 1. I get an answer only after two runs, with different starting orders and precisions, agree on every digit that I asked for. Otherwise I'm told that it didn't settle.

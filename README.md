@@ -30,7 +30,7 @@ demo/main.stet works out the sound modes of a round pipe. Build it with `stet bu
 
 - **An `Argument`** is an exact fraction, and may be negative. Make one with `parse`, `from_int`, `from_float`, `from_ratio` or `from_fixed`, which fail with `InvalidArgument` if they can't take it.
 - **A result** is a `Fixed`, rounded to the nearest of `digits` *decimal places*. It prints in full, has `to_float()`, and holds its digits as the big integer `units`.
-- **Limits.** Arguments, orders, counts and digits go up to 2⁴⁰.
+- **Limits.** Arguments, orders, counts and digits go up to 2⁴⁰, but time and memory run out well before that. A call that runs out of memory ends the program, and doesn't fail with `NotSettled`.
 
 ## When it doesn't settle
 Each number is worked out by two runs, with different starting orders and precisions, and is returned only if both round to the same digits. A run won't round a number that's too near halfway between two last digits. If the runs don't agree, the call tries again with more precision, and after `attempts` tries it fails with `NotSettled`. Each of the three calls takes `attempts` last, and the default is 8.
@@ -38,7 +38,9 @@ Each number is worked out by two runs, with different starting orders and precis
 It takes an extreme case to use those up. J₁(10⁻⁷⁰⁰) to 700 places is one, as its next digits are a 4 and about 1,400 nines. It settles with `attempts: 9`.
 
 ## Speed and memory
-The recurrence starts above x, so its time grows in step with x, and that of a zero with its distance above the order. At many digits, an argument of up to 19 significant digits is much faster than a long one. These times are from bench/main.stet on one core of a Xeon.
+The recurrence starts above x, so its time grows in step with x, whichever orders you ask for. At a billion, a call takes about 45 s. A zero's time grows with its distance above the order, so ten times as many zeros take up to a hundred times as long, and the first 30,000 of J₀ take about a minute.
+
+At many digits, an argument of up to 19 significant digits is much faster than a long one. These times are from bench/main.stet on one core of a Xeon.
 
 | Call | Digits | Time |
 |-|-:|-:|
@@ -62,7 +64,7 @@ In short, the arithmetic and the comparison of two runs are proved. That the dig
 - No index, sum or conversion in the package can fail. That leaves the four panics below.
 
 **Checked on every call,** and it's proved that the check can't be skipped:
-- Away from zero, each value or slope is what two runs rounded to, at its own order and at exactly the size of your argument. One run started from a higher order and had more words than the other. A run gives zero for an order above the one that it started from.
+- Away from zero, each value or slope is what two runs rounded to, at its own order and at exactly the size of your argument. One run started from a higher order and had more words than the other. A run gives zero for an order above the one that it started from, so above both starts, their agreeing checks nothing.
 - At a negative argument, just the odd values and the even slopes then change sign.
 - Each zero is what two corrections rounded to, in the search for the zero of its own number. Their sweeps stopped at your order, and differ in the same two ways.
 
@@ -72,13 +74,13 @@ In short, the arithmetic and the comparison of two runs are proved. That the dig
 - Rescaling drops the same words from all three values, rounds them down, and counts what it dropped. A step drops no more than it has to.
 - Each step adds an even order's value to the normalizing sum without overflow, and rescales the sum with the values. The normalizing factor is 10^digits over the total, or half of that for slopes.
 - Rounding gives the nearest last digit, with the run's guard bits to spare. It holds back only when a number is that near a tie.
-- A sweep's three values never take more room than they began with. A step allocates nothing, unless 2k / x has 128 words or more after the point, which takes about 2,400 digits and a long argument or a zero.
+- A sweep's three values never take more room than they began with. The usual step allocates nothing. The product that does allocate is only used when 2k / x has 128 words or more after the point, which takes about 2,400 digits and a long argument or a zero.
 
 **Proved of arguments:** `from_ratio`, `from_int` and `from_fixed` take their number exactly, and refuse it only if it's beyond ±2⁴⁰ or its denominator is zero.
 
 **Only tested:**
-- That the digits are the true ones. No proof says that a run starts high enough, that its steps' errors add up to less than its guard bits, or that Newton's correction is right. So results are compared with a plain power series, with published tables, and with mpmath at up to 10,000 digits and arguments of up to ten million. A run's error is also measured against a finer run.
-- That ordinary calls do settle.
+- That the digits are the true ones. No proof says that a run starts high enough, that the normalizing total has every even order in it, that the steps' errors add up to less than the guard bits, or that Newton's correction is right. So results are compared with a plain power series, with published tables, and with mpmath at up to 10,000 digits and arguments of up to ten million. A run's error is also measured against a finer run. For values and slopes, that includes the orders that it gives as zero.
+- That ordinary calls do settle, and that more attempts settle a number that's near a tie.
 - That no zero is skipped or repeated. Both runs start from one guess, so tests count the zeros below a result in two other ways.
 - That `parse` and `from_float` read their number exactly, that an argument is in lowest terms, and that results are printed exactly.
 - That a whole call keeps only a few working values. Calls of 100,000 steps run under a memory limit of 64 KB.
