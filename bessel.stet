@@ -25,7 +25,7 @@ pub type NotSettled = settling.NotSettled
 
 pub type Order = fixed.Order
 pub type Count = fixed.Count
-pub type ZeroNumber = Int where 1 <= it <= fixed.limit
+pub type ZeroNumber = fixed.ZeroNumber
 
 // This many settle any number that isn't within about 10^-1200 of a last digit from a tie.
 pub const default_attempts = 8
@@ -105,19 +105,36 @@ pub fn zeros(
 
   // Each is what two different runs gave at this order, in the search for the zero of its number.
   claim if succeeds {
-    every i in 0..count { is_found_zero(order, first + i, digits, result[i]) }
+    every i in 0..count { is_found_zero(:value, order, first + i, digits, result[i]) }
   }
 
   // It only fails when the search for one zero has used up the caller's attempts.
   claim if fails { roots.zero failed _ }
-  claim before roots.zero(_, _, _, allowed) { allowed == attempts }
+  claim before roots.zero(_, _, _, _, allowed) { allowed == attempts }
 
-  var found = List<Fixed>()
-  for index in first..first + count {
-    invariant found.size == index - first
+  roots.zeros(:value, order, first, count, digits, attempts)
+}
 
-    found.push(roots.zero(order, index, digits, attempts))
+// Returns positive zeros of the derivative J_order', which are asked for just as in `zeros`. Zero
+// itself isn't counted, so the first for order 0 is 3.8317.
+pub fn slope_zeros(
+  order: Order,
+  count: Count,
+  digits: Digits,
+  first: ZeroNumber = 1,
+  attempts: Attempts = default_attempts,
+) -> List<Fixed> fails NotSettled {
+  claim if succeeds { has_shape(result, count, digits) }
+  claim terminates
+
+  // Each is what two different runs gave at this order, in the search for the zero of its number.
+  claim if succeeds {
+    every i in 0..count { is_found_zero(:slope, order, first + i, digits, result[i]) }
   }
 
-  found
+  // It only fails when the search for one zero has used up the caller's attempts.
+  claim if fails { roots.zero failed _ }
+  claim before roots.zero(_, _, _, _, allowed) { allowed == attempts }
+
+  roots.zeros(:slope, order, first, count, digits, attempts)
 }

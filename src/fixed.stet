@@ -10,6 +10,7 @@ pub type Digits = Int where 0 <= it <= limit
 
 pub type Order = Int where 0 <= it <= limit
 pub type Count = Int where 0 <= it <= limit
+pub type ZeroNumber = Int where 1 <= it <= limit
 
 // The number `units / 10^digits`.
 pub data Fixed { units: Integer, digits: Digits }

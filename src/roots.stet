@@ -1,9 +1,10 @@
-// Finds zeros, by correcting a guess with one sweep after another.
+// Finds zeros of values and of slopes, by correcting a guess with one sweep after another.
 import big { Integer, Nat }
-import ./fixed { Digits, Fixed, Order, limit, power_of_ten }
+import ./fixed { Count, Digits, Fixed, Order, ZeroNumber, has_shape, limit, power_of_ten }
 import ./guess
 import ./plan { Plan, Plans }
 import ./rounding { Fraction }
+import ./run { Quantity }
 import ./settling { Attempts, NotSettled }
 import ./sweep { Ratio, Sweep }
 import ./words
@@ -17,55 +18,105 @@ type Point = Int where 1 <= it <= limit
 data Estimate { scaled: Integer, point: Point } where not scaled.negative and not scaled.is_zero()
 
 // Says whether the search for the `index`th zero of this order returned this one, from two runs.
-pub spec fn is_found_zero(order: Int, index: Int, digits: Int, number: Fixed) -> Bool {
-  two_runs_found(order, digits, number.units.value()) and any zero(at, asked, _, _) returned found {
-    at == order and asked == index and found == number
-  }
+pub spec fn is_found_zero(
+  quantity: Quantity,
+  order: Int,
+  index: Int,
+  digits: Int,
+  number: Fixed,
+) -> Bool {
+  two_runs_found(quantity, order, digits, number.units.value())
+    and any zero(of, at, asked, _, _) returned found {
+      of == quantity and at == order and asked == index and found == number
+    }
 }
 
-// Says whether two corrections at this order have both given a number that's nearest to these
-// units, and one's sweep had a higher starting order and more words than the other's.
-spec fn two_runs_found(order: Int, digits: Int, units: Int) -> Bool {
-  any Estimate.corrected(_, coarse) returned first {
-    coarse.order == order
+// Says whether two corrections for this quantity and order have both given a number that's nearest
+// to these units, and one's sweep had a higher starting order and more words than the other's.
+spec fn two_runs_found(quantity: Quantity, order: Int, digits: Int, units: Int) -> Bool {
+  any Estimate.corrected(_, coarse_of, coarse) returned first {
+    coarse_of == quantity
+      and coarse.order == order
       and first.0.in_units(digits).has_nearest(units)
-      and any Estimate.corrected(_, fine) returned second {
-        fine.order == order
+      and any Estimate.corrected(_, fine_of, fine) returned second {
+        fine_of == quantity
+          and fine.order == order
           and second.0.in_units(digits).has_nearest(units)
           and fine.is_finer_than(coarse)
       }
   }
 }
 
-// Returns the `index`th positive zero of J_order, counting from 1.
-pub fn zero(order: Order, index: Size, digits: Digits, attempts: Attempts) -> Fixed
-    fails NotSettled {
+// Returns `count` consecutive zeros, from the `first`th up.
+pub fn zeros(
+  quantity: Quantity,
+  order: Order,
+  first: ZeroNumber,
+  count: Count,
+  digits: Digits,
+  attempts: Attempts,
+) -> List<Fixed> fails NotSettled {
+  claim if succeeds { has_shape(result, count, digits) }
+  claim if succeeds {
+    every i in 0..count { is_found_zero(quantity, order, first + i, digits, result[i]) }
+  }
+
+  var found = List<Fixed>()
+  for index in first..first + count {
+    invariant found.size == index - first
+
+    found.push(zero(quantity, order, index, digits, attempts))
+  }
+
+  found
+}
+
+// Returns the `index`th positive zero of J_order or its slope, counting from 1.
+pub fn zero(
+  quantity: Quantity,
+  order: Order,
+  index: Size,
+  digits: Digits,
+  attempts: Attempts,
+) -> Fixed fails NotSettled {
   require index >= 1
   claim if succeeds {
-    result.digits == digits and two_runs_found(order, digits, result.units.value())
+    result.digits == digits and two_runs_found(quantity, order, digits, result.units.value())
   }
 
   // The runs correct what came of the guess at this zero, and no other.
-  claim before approach(at, start, _) { at == order and start == first_guess(order, index) }
-  claim before compare_runs(_, rough, _, _) { last approach returned found and found == rough }
+  claim before approach(of, at, start, _) {
+    of == quantity and at == order and start == first_guess(quantity, order, index)
+  }
+
+  claim before compare_runs(_, _, rough, _, _) { last approach returned found and found == rough }
 
   claim if fails {
     compare_runs.calls.size == attempts and every compare_runs returned units { units is none }
   }
 
-  start = first_guess(order, index)
+  start = first_guess(quantity, order, index)
   units = settling.settle(attempts, guard_bits => {
-    rough = approach(order, start, (plan.bits_for(digits) + guard_bits) / 3 + 4)
-    compare_runs(order, rough, digits, Plans.new(rough.ratio(), :ratio, digits, guard_bits))
+    rough = approach(quantity, order, start, (plan.bits_for(digits) + guard_bits) / 3 + 4)
+    compare_runs(
+      quantity,
+      order,
+      rough,
+      digits,
+      Plans.new(rough.ratio(), :ratio, digits, guard_bits),
+    )
   })
 
   Fixed { units, digits }
 }
 
-fn first_guess(order: Order, index: Size) -> Estimate {
+fn first_guess(quantity: Quantity, order: Order, index: Size) -> Estimate {
   require index >= 1
 
-  Estimate.new(Integer.from_float(guess.zero(order, index).ldexp(64)) else went_astray(), 1)
+  Estimate.new(
+    Integer.from_float(guess.zero(quantity, order, index).ldexp(64)) else went_astray(),
+    1,
+  )
 }
 
 // That Newton's method converges from each guess is only tested.
@@ -75,9 +126,15 @@ fn went_astray() -> never {
 
 // Returns the zero if both runs give the same one. The fine run corrects the coarse run's answer,
 // so it also shows up one that hadn't converged.
-fn compare_runs(order: Order, rough: Estimate, digits: Digits, plans: Plans) -> Integer? {
-  claim if result is some(units) { two_runs_found(order, digits, units.value()) }
-  claim before correct(_, estimate, _) {
+fn compare_runs(
+  quantity: Quantity,
+  order: Order,
+  rough: Estimate,
+  digits: Digits,
+  plans: Plans,
+) -> Integer? {
+  claim if result is some(units) { two_runs_found(quantity, order, digits, units.value()) }
+  claim before correct(_, _, estimate, _) {
     if correct called {
       last correct returned found and found.0 == estimate
     } else {
@@ -87,20 +144,20 @@ fn compare_runs(order: Order, rough: Estimate, digits: Digits, plans: Plans) -> 
 
   claim if result is none { last settling.agreed returned none }
 
-  (coarse, _) = correct(order, rough, plans.coarse)
-  (fine, _) = correct(order, coarse, plans.fine)
+  (coarse, _) = correct(quantity, order, rough, plans.coarse)
+  (fine, _) = correct(quantity, order, coarse, plans.fine)
   settling.agreed(coarse.rounded(digits, plans.coarse), fine.rounded(digits, plans.fine))
 }
 
 // Corrects a guess until it has this many good bits after the point. Each sweep is only as precise
 // as its correction can be.
-fn approach(order: Order, start: Estimate, wanted_bits: Size) -> Estimate {
+fn approach(quantity: Quantity, order: Order, start: Estimate, wanted_bits: Size) -> Estimate {
   require wanted_bits <= 1 << 43
 
   var x = start, good_bits = 0
   for _ in 0..max_corrections {
     bits = min(max(3 * good_bits, 48), wanted_bits)
-    (corrected, unmoved_bits) = correct(order, x, Plan.new(x.ratio(), :ratio, 0, bits))
+    (corrected, unmoved_bits) = correct(quantity, order, x, Plan.new(x.ratio(), :ratio, 0, bits))
     x = corrected
     good_bits = min(3 * unmoved_bits, bits)
     if good_bits >= wanted_bits { break }
@@ -110,9 +167,10 @@ fn approach(order: Order, start: Estimate, wanted_bits: Size) -> Estimate {
 }
 
 // Returns a better estimate, and a b for which it moved by less than 2^-b.
-fn correct(order: Order, estimate: Estimate, plan: Plan) -> (Estimate, Int) {
-  claim any Estimate.corrected(_, used) returned found {
+fn correct(quantity: Quantity, order: Order, estimate: Estimate, plan: Plan) -> (Estimate, Int) {
+  claim any Estimate.corrected(_, of, used) returned found {
     found == result
+      and of == quantity
       and used.order == order
       and used.start_order == plan.start_order
       and used.precision == plan.precision
@@ -123,22 +181,43 @@ fn correct(order: Order, estimate: Estimate, plan: Plan) -> (Estimate, Int) {
   x = estimate.with_point(plan.precision - 1)
   var sweep = Sweep.new(x.ratio(), plan.start_order, plan.precision)
   sweep.descend_to(order)
-  x.corrected(sweep)
+  x.corrected(quantity, sweep)
 }
 
-// This is Newton's method on sqrt(x) J(x). That has no curvature at its zeros, so an error of e
-// becomes about e³/3 at most. The step only needs the ratio of two orders, so the sweep stops at
-// the zero's own order and isn't normalized.
-fn Estimate.corrected(self, sweep: Sweep) -> (Estimate, Int) {
+// This is Newton's method on a multiple of the quantity that has no curvature at its zeros, so an
+// error of e becomes about e³/3 at most. The step only needs the ratio of two orders, so the sweep
+// stops at the zero's own order and isn't normalized.
+fn Estimate.corrected(self, quantity: Quantity, sweep: Sweep) -> (Estimate, Int) {
   proved require sweep.x.numerator.value() == @scaled.value()
     and sweep.x.denominator.value() == big.power(2, 64 * @point)
 
-  // The step is 2x J(n) / (2x J(n+1) - (2n + 1) J(n)).
+  step = match quantity {
+    :value => @value_step(sweep)
+    :slope => @slope_step(sweep)
+  }
+
+  (Estimate.new(@scaled.add(step), @point), 64 * @point - step.magnitude.bit_length())
+}
+
+// On sqrt(x) J(x), the step is 2x J(n) / (2x J(n+1) - (2n + 1) J(n)).
+fn Estimate.value_step(self, sweep: Sweep) -> Integer {
   twice_x = @scaled.shl(1)
   value = words.to_integer(sweep.current).shl(64 * @point)
   steepness = twice_x.mul(words.to_integer(sweep.above)).sub(value.mul_int(2 * sweep.order + 1))
-  step = twice_x.mul(value).div_rounded(steepness, :down) else went_astray()
-  (Estimate.new(@scaled.add(step), @point), 64 * @point - step.magnitude.bit_length())
+  twice_x.mul(value).div_rounded(steepness, :down) else went_astray()
+}
+
+// Let s = x J'(x), which is n J(n) - x J(n+1), and d = x² - n². On s sqrt(x / d), the step is
+// 2x d s / (2 d² J(n) + (x² + n²) s).
+fn Estimate.slope_step(self, sweep: Sweep) -> Integer {
+  shift = 64 * @point
+  n = Integer.from_int(sweep.order).shl(shift)
+  value = words.to_integer(sweep.current)
+  s = n.mul(value).sub(@scaled.mul(words.to_integer(sweep.above)))
+  (x_squared, n_squared) = (@scaled.mul(@scaled), n.mul(n))
+  d = x_squared.sub(n_squared)
+  steepness = d.mul(d).mul(value).shl(1).add(x_squared.add(n_squared).mul(s).shl(shift))
+  @scaled.mul(d).mul(s).shl(shift + 1).div_rounded(steepness, :down) else went_astray()
 }
 
 fn Estimate.new(take scaled: Integer, point: Point) -> Estimate {

@@ -3,7 +3,7 @@ import bessel { Argument, Fixed }
 import sim
 import tasks { Limits, StopReport }
 
-type Call = values | slopes | zeros
+type Call = values | slopes | zeros | slope_zeros
 
 // Returns three numbers, from a recurrence that starts above the order `height`.
 fn Call.make(self, height: Size, digits: Size, fraction: Str = "") -> List<Fixed> {
@@ -12,6 +12,7 @@ fn Call.make(self, height: Size, digits: Size, fraction: Str = "") -> List<Fixed
     :values => bessel.values(x, 3, digits)
     :slopes => bessel.slopes(x, 3, digits, first: height / 2)
     :zeros => bessel.zeros(0, 3, digits, first: height / 3)
+    :slope_zeros => bessel.slope_zeros(0, 3, digits, first: height / 3)
   }
 }
 
