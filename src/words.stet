@@ -86,6 +86,14 @@ pub inline fn excess(number: [u64], size: Size) -> Size {
   needed - size
 }
 
+// Returns how many bits the number takes, without those that only repeat its sign.
+pub inline fn bit_length(number: [u64]) -> Size {
+  require number.size > 0
+
+  top = excess(number, 1)
+  64 * top + (number[top] ^ sign_word(number)).bit_width()
+}
+
 // Adds numbers of the same size, and drops the last carry.
 pub inline fn add(edit total: [u64], term: [u64]) {
   require term.size == total.size

@@ -39,6 +39,12 @@ test "sums and differences are exact, given a word to spare" (left: Words, right
   expect signed(difference) == a.sub(b)
 }
 
+test "a bit length leaves out just the bits that repeat the sign" (words: Words) {
+  value = signed(bits_of(words))
+  plain = if value.negative { value.bit_not() } else { value }
+  expect bit_length(bits_of(words)) == plain.magnitude.bit_length()
+}
+
 test "dropping words rounds down" (words: Words) {
   for count in 0..words.size {
     var number = bits_of(words)
