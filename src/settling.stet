@@ -25,7 +25,8 @@ pub fn agreed(take coarse: Integer?, fine: Integer?) -> Integer? {
 }
 
 // Calls `attempt` with more and more guard bits, until its two runs agree.
-pub fn settle<T: Owned>(attempts: Attempts, attempt: fn(GuardBits) -> T?) -> T fails NotSettled {
+pub fn settle<T: Owned, E>(attempts: Attempts, attempt: fn(GuardBits) -> T? fails E) -> T
+    fails NotSettled | E {
   for done in 0..attempts {
     if take attempt(first_guard_bits << done) is some(settled) { return settled }
   }
