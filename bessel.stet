@@ -1,5 +1,5 @@
-// Whole runs of Bessel functions of the first kind, their slopes and their zeros, to any number of
-// decimal places.
+// Whole runs of Bessel functions of the first kind, their slopes, the zeros of both, and the modes
+// of a round pipe, to any number of decimal places.
 //
 // Each number is worked out twice, from different starting orders and at different precisions, and
 // is returned only if both round to the same digits. If they don't, another attempt is made with
@@ -11,7 +11,9 @@ must only panic explicitly
 
 import big
 import ./src/argument
+import ./src/band
 import ./src/fixed { has_shape }
+import ./src/mode
 import ./src/orders { Request, gave_up_after, mirrored, two_runs_gave }
 import ./src/roots { is_found_zero }
 import ./src/settling
@@ -26,6 +28,10 @@ pub type NotSettled = settling.NotSettled
 pub type Order = fixed.Order
 pub type Count = fixed.Count
 pub type ZeroNumber = fixed.ZeroNumber
+pub type Mode = mode.Mode
+
+// A soft wall's modes are the zeros of the values, and a rigid wall's are the zeros of the slopes.
+pub type Wall = soft | rigid
 
 // This many settle any number that isn't within about 10^-1200 of a last digit from a tie.
 pub const default_attempts = 8
@@ -137,4 +143,22 @@ pub fn slope_zeros(
   claim before roots.zero(_, _, _, _, allowed) { allowed == attempts }
 
   roots.zeros(:slope, order, first, count, digits, attempts)
+}
+
+// Returns every mode of every order whose true zero is between `lower` and `upper`, in rising order
+// of the true zeros. Each zero is rounded to `digits` decimal places, so it may print as just
+// outside the band, or like its neighbor. Bounds aren't mirrored, so a negative one acts as 0.
+pub fn modes(
+  wall: Wall,
+  upper: Argument,
+  digits: Digits,
+  lower: Argument = Argument.zero(),
+  attempts: Attempts = default_attempts,
+) -> List<Mode> fails NotSettled {
+  claim terminates
+
+  match wall {
+    :soft => band.modes(:value, lower, upper, digits, attempts)
+    :rigid => band.modes(:slope, lower, upper, digits, attempts)
+  }
 }

@@ -58,6 +58,12 @@ pub fn Argument.from_int(x: Int) -> Argument fails InvalidArgument {
   Argument.from_ratio(Integer.from_int(x), Integer.from_int(1))
 }
 
+pub fn Argument.zero() -> Argument {
+  claim result.is_ratio(0, 1)
+
+  Argument { numerator: Integer.from_int(0), denominator: Nat.from_u64(1) }
+}
+
 // Takes one of the package's own results, such as a zero.
 pub fn Argument.from_fixed(x: Fixed) -> Argument fails InvalidArgument {
   spec unit = big.power(10, x.digits)

@@ -1,0 +1,78 @@
+import bessel { Argument, Mode, NotSettled, Wall }
+
+fn band(wall: Wall, lower: Str, upper: Str, digits: Size, attempts: Size = 8) -> List<Mode> {
+  bessel.modes(wall, Argument.parse(upper), digits, Argument.parse(lower), attempts)
+}
+
+fn printed(modes: [Mode]) -> Text {
+  modes.map(mode => "({mode.order}, {mode.number}) {mode.zero}").join(", ")
+}
+
+test "a rigid wall's first modes come in the same order when they print alike" {
+  six = Argument.from_int(6)
+  expect printed(bessel.modes(:rigid, six, 4))
+    == "(1, 1) 1.8412, (2, 1) 3.0542, (0, 1) 3.8317, (3, 1) 4.2012, (4, 1) 5.3176, (1, 2) 5.3314"
+  expect printed(bessel.modes(:rigid, six, 1))
+    == "(1, 1) 1.8, (2, 1) 3.1, (0, 1) 3.8, (3, 1) 4.2, (4, 1) 5.3, (1, 2) 5.3"
+}
+
+test "a mode is numbered among all its order's zeros, and not just those in the band" {
+  expect printed(band(:soft, "5", "9", 6))
+    == "(2, 1) 5.135622, (0, 2) 5.520078, (3, 1) 6.380162, (1, 2) 7.015587, "
+      + "(4, 1) 7.588342, (2, 2) 8.417244, (0, 3) 8.653728, (5, 1) 8.771484"
+}
+
+const just_below = "2.404825557695772768621631879326454643124244909145"
+const just_above = "2.404825557695772768621631879326454643124244909146"
+
+test "the true zero decides its side of a bound" {
+  expect band(:soft, "0", just_below, 2).is_empty()
+  expect printed(band(:soft, "0", just_above, 2)) == "(0, 1) 2.40"
+  expect band(:soft, just_above, "3", 2).is_empty()
+  expect printed(band(:soft, just_below, just_above, 2)) == "(0, 1) 2.40"
+}
+
+test "the call fails if the attempts run out before a zero's side of either bound is settled" {
+  (lower, upper) = each(("0", just_below), ("0", just_above), (just_below, "9"), (just_above, "9"))
+  expect band(:soft, lower, upper, 2, attempts: 3) fails NotSettled { attempts: 3 }
+  expect band(:soft, lower, upper, 2, attempts: 4) succeeds
+}
+
+test "each wall has thousands of modes up to 200" {
+  (wall, count, last) = each(
+    (Wall.rigid, 5_078, "(37, 47) 199.9835160499"),
+    (Wall.soft, 4_984, "(57, 38) 199.9503315334"),
+  )
+
+  modes = bessel.modes(wall, Argument.from_int(200), 10)
+  expect modes.size == count
+  expect printed(modes.last_items(1)) == last
+}
+
+test "a narrow band high up has just its own modes" {
+  expect printed(band(:rigid, "2000", "2000.008", 12)) == "(1486, 80) 2000.006451328514"
+  expect printed(band(:soft, "2000", "2000.008", 12))
+    == "(815, 283) 2000.007079872925, (143, 567) 2000.007161406415"
+}
+
+test "a band that's backward, has no width or is below every mode is empty" {
+  (lower, upper) = each(
+    ("0", "0"),
+    ("0", "-10"),
+    ("0", "1.8"),
+    ("9", "5"),
+    ("5", "5"),
+    ("-20", "-10"),
+    ("0", "1e-9999"),
+    ("1e-9999", "1"),
+    (just_below, just_below),
+    ("1099511627776", "1099511627776"),
+  )
+
+  expect band(each(Wall.all), lower, upper, 5, attempts: 1).is_empty()
+}
+
+test "a lower bound that's negative or tiny acts as 0" {
+  lower = each("-10", "-1099511627776", "1e-9999", "0.999")
+  expect printed(band(:rigid, lower, "2", 3, attempts: 1)) == "(1, 1) 1.841"
+}
