@@ -1,5 +1,5 @@
 // However high the recurrence starts, a call keeps only a few working values beyond its output.
-import bessel { Argument, Fixed }
+import bessel { Argument, Fixed, Mode, Wall }
 import sim
 import tasks { Limits, StopReport }
 
@@ -45,4 +45,24 @@ test "at everyday precisions, a hundred times the steps ask the heap for little 
   short = sim.bytes_allocated(() => { _ = call.make(100, digits) })
   long = sim.bytes_allocated(() => { _ = call.make(10_000, digits) })
   expect long <= short * 5 / 4
+}
+
+// Returns the few modes just above a whole number.
+fn narrow_band(wall: Wall, height: Size) -> List<Mode> {
+  upper = Argument.from_float(F64(height) + 20.0 / F64(height))
+  bessel.modes(wall, upper, 3, lower: Argument.from_int(height))
+}
+
+test "a narrow band above 100,000 orders needs little room" {
+  wall = each(Wall.all)
+  expect tasks.isolated(little_room, () => narrow_band(wall, 100_000).size) > 0
+}
+
+// Finding any zero asks the heap for something, so this also shows that none below is found.
+test "a narrow band that's a hundred times as high asks the heap for little more for each mode" {
+  wall = each(Wall.all)
+  low = sim.bytes_allocated(() => { _ = narrow_band(wall, 100) }) / narrow_band(wall, 100).size
+  high =
+    sim.bytes_allocated(() => { _ = narrow_band(wall, 10_000) }) / narrow_band(wall, 10_000).size
+  expect high <= 2 * low
 }

@@ -1,4 +1,5 @@
-import bessel { Argument, Mode, NotSettled, Wall }
+import bessel { Argument, Fixed, Mode, NotSettled, Wall }
+import big { Integer }
 
 fn band(wall: Wall, lower: Str, upper: Str, digits: Size, attempts: Size = 8) -> List<Mode> {
   bessel.modes(wall, Argument.parse(upper), digits, Argument.parse(lower), attempts)
@@ -75,4 +76,82 @@ test "a band that's backward, has no width or is below every mode is empty" {
 test "a lower bound that's negative or tiny acts as 0" {
   lower = each("-10", "-1099511627776", "1e-9999", "0.999")
   expect printed(band(:rigid, lower, "2", 3, attempts: 1)) == "(1, 1) 1.841"
+}
+
+// These are 60164.619104318936… and 60164.619104318941…, which are the same to 11 places.
+test "a close pair takes another attempt to be placed, and the caller is told if they run out" {
+  (lower, upper) = ("60164.6191", "60164.61911")
+  expect band(:soft, lower, upper, 3, attempts: 1) fails NotSettled { attempts: 1 }
+  expect printed(band(:soft, lower, upper, 3, attempts: 2))
+    == "(28442, 7113) 60164.619, (2767, 17788) 60164.619"
+}
+
+fn Wall.zero(self, order: Size, number: Size, digits: Size) -> Fixed {
+  match self {
+    :soft => bessel.zeros(order, 1, digits, first: number)[0]
+    :rigid => bessel.slope_zeros(order, 1, digits, first: number)[0]
+  }
+}
+
+// The plain version: ask for each order's zeros one by one, and sort them by hand.
+fn by_hand(wall: Wall, lower: F64, upper: F64, digits: Size) -> List<Mode> {
+  var found = List<(F64, Mode)>()
+  for order in 0..upper.to_int_clamped(0, 1_000) + 5 {
+    for number in 1..1_000 {
+      zero = wall.zero(order, number, 30).to_float()
+      if zero > upper { break }
+      if zero < lower { continue }
+
+      found.push((zero, Mode { order, number, zero: wall.zero(order, number, digits) }))
+    }
+  }
+
+  found.sorted_by(pair => pair.0).map(pair => pair.1)
+}
+
+type Hundredths = Int where -500 <= it <= 4_000
+type Places = Int where 0 <= it <= 25
+
+test "a band is what asking by order and number gives" (
+  wall: Wall,
+  lower: Hundredths,
+  upper: Hundredths,
+  digits: Places,
+) {
+  expect band(wall, "{lower}e-2", "{upper}e-2", digits)
+    == by_hand(wall, F64(lower) / 100.0, F64(upper) / 100.0, digits)
+}
+
+test "so is a large band, where dozens of modes print alike" {
+  (wall, digits) = (each(Wall.all), each(0, 3, 4))
+  expect band(wall, "-1", "150", digits) == by_hand(wall, 0.0, 150.0, digits)
+}
+
+type Height = Int where 1 <= it <= 5_000
+
+// Modes near x are about 4 / x apart.
+test "two bands that meet give the list of the whole" (wall: Wall, height: Height, offset: u8) {
+  middle = F64(height) + F64(offset) / 256.0
+  (lower, upper) = (middle - 20.0 / middle, middle + 20.0 / middle)
+  expect band(wall, "{lower}", "{middle}", 2) + band(wall, "{middle}", "{upper}", 2)
+    == band(wall, "{lower}", "{upper}", 2)
+}
+
+test "a bound that's a hair from a zero has it on just one side" (
+  wall: Wall,
+  order: u8,
+  skipped: u8,
+  places: u8,
+) {
+  (number, digits) = (Int(skipped) + 1, Int(places) + 12)
+  zero = wall.zero(order, number, digits)
+  lower = "{Fixed { ..zero, units: zero.units.sub_int(1) }}"
+  upper = "{Fixed { ..zero, units: zero.units.add_int(1) }}"
+  expected = Mode { order, number, zero: wall.zero(order, number, 1) }
+  expect band(wall, lower, upper, 1) == [expected]
+
+  finer = wall.zero(order, number, digits + 30)
+  is_rounded_up = zero.units.mul(Integer.from_int(10).pow(30)).compare(finer.units) > 0
+  expect band(wall, lower, "{zero}", 1).has(expected) == is_rounded_up
+  expect band(wall, "{zero}", upper, 1).has(expected) != is_rounded_up
 }
