@@ -1,9 +1,9 @@
 // Times the package, from everyday sizes up to large ones.
-import bessel { Argument, Fixed, NotSettled }
+import bessel { Argument, NotSettled }
 
 const min_time = 300ms
 
-fn time(name: Str, work: fn() -> List<Fixed> fails NotSettled) {
+fn time<T: Owned>(name: Str, work: fn() -> List<T> fails NotSettled) {
   start = Clock.monotonic()
   var calls = 0, numbers = 0
   while calls == 0 or Clock.monotonic() - start < min_time {
@@ -21,6 +21,14 @@ fn time_values(label: Str, x: Argument, count: Size, digits: Size) {
 
 fn time_zeros(order: Size, count: Size, digits: Size) {
   time("zeros of order {order}, {digits} digits", () => bessel.zeros(order, count, digits))
+}
+
+fn time_modes(lower: Str, upper: Str, digits: Size) {
+  (from, to) = (Argument.parse(lower), Argument.parse(upper))
+  time(
+    "modes from {lower} to {upper}, {digits} digits",
+    () => bessel.modes(:rigid, to, digits, from),
+  )
 }
 
 fn main() {
@@ -42,4 +50,11 @@ fn main() {
   time_zeros(1_000_000, 10, 30)
   time_zeros(0, 1, 1_000)
   time_zeros(0, 1, 10_000)
+  time("zeros of order 1's slope, 15 digits", () => bessel.slope_zeros(1, 20, 15))
+
+  time_modes("0", "200", 10)
+  time_modes("0", "200", 0)
+  time_modes("0", "1000", 10)
+  time_modes("2000", "2000.008", 12)
+  time_modes("1000000", "1000000.00004", 12)
 }

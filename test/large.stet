@@ -1,6 +1,6 @@
 // Checks large arguments, orders and counts of digits against mpmath's answers, and then some whole
 // runs that are too long to store.
-import bessel { Argument, Fixed }
+import bessel { Argument, Fixed, Wall }
 import big { Integer }
 
 const cases: Str = embed "reference/cases.txt"
@@ -14,6 +14,7 @@ fn matches_reference(line: Str) -> Bool {
     "value" => bessel.values(Argument.parse(first), 1, digits, first: number(second))
     "slope" => bessel.slopes(Argument.parse(first), 1, digits, first: number(second))
     "zero" => bessel.zeros(number(first), 1, digits, first: number(second))
+    "slope_zero" => bessel.slope_zeros(number(first), 1, digits, first: number(second))
     else => panic("cases.txt has a bad kind")
   }
 
@@ -54,6 +55,45 @@ fn has_its_number(order: Size, index: Size) -> Bool {
   changes == index
 }
 
+// A band's modes are chosen by counting, and their zeros are found from guesses. If either had the
+// wrong number, a zero would fall outside the band, or the one after an order's last inside it.
+fn is_whole_band(wall: Wall, upper: Int) -> Bool {
+  modes = bessel.modes(wall, Argument.from_int(upper), 12)
+  var counts = List.filled(upper + 1, 0), previous = 0.0
+  for mode in modes {
+    counts[mode.order] += 1
+    zero = mode.zero.to_float()
+    if mode.number != counts[mode.order] or not (previous < zero < F64(upper)) { return false }
+    previous = zero
+  }
+
+  for order, count in counts {
+    next = match wall {
+      :soft => bessel.zeros(order, 1, 12, first: count + 1)
+      :rigid => bessel.slope_zeros(order, 1, 12, first: count + 1)
+    }
+
+    if next[0].to_float() < F64(upper) { return false }
+  }
+
+  true
+}
+
+// A band around one zero has that mode, and nothing that lies outside it.
+fn is_found_in_band(order: Size, index: Size) -> Bool {
+  zero = bessel.slope_zeros(order, 1, 9, first: index)[0]
+  (lower, upper) = (zero.units.sub_int(5_000), zero.units.add_int(5_000))
+  modes = bessel.modes(
+    :rigid,
+    Argument.from_fixed(Fixed { ..zero, units: upper }),
+    9,
+    lower: Argument.from_fixed(Fixed { ..zero, units: lower }),
+  )
+
+  modes.has(bessel.Mode { order, number: index, zero })
+    and modes.all(mode => lower.compare(mode.zero.units) <= 0 <= upper.compare(mode.zero.units))
+}
+
 fn report(name: Str, has_passed: Bool) -> Size {
   Console.print("{if has_passed { "ok" } else { "WRONG" }}: {name}")
   Int(not has_passed)
@@ -71,5 +111,8 @@ fn main() -> u8 {
   wrong += report("zeros of order a billion", gaps_shrink(bessel.zeros(1_000_000_000, 50, 30)))
   wrong += report("the first zero of order a million", has_its_number(1_000_000, 1))
   wrong += report("its 100,000th zero", has_its_number(1_000_000, 100_000))
+  wrong += report("a soft wall up to 500", is_whole_band(:soft, 500))
+  wrong += report("a rigid wall up to 500", is_whole_band(:rigid, 500))
+  wrong += report("a narrow band above a million", is_found_in_band(1_000_000, 100_000))
   u8(wrong > 0)
 }

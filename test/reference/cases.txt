@@ -12,3 +12,7 @@ zero 0 1000000 40 31415918681916696297600539252789979000145664980
 zero 3 5000 200 1571188998031441071412144522116328695994197496114213976887730110786778346493489340999871316635683385528751788505225578032094381840559933517141394603598530962821935941782398691388395647615233771180774592390
 zero 200 1 50 21102916651055469195648936464263288233345748727932393
 zero 200 77 50 51600915544803087814066628905260414364408932477010376
+slope_zero 1 1 3000 1841183781340659302643629513644443322436127039096819264350467742924229209859065386189335417200937848411140823475134188372906791158049180861325520585433699808422971598621681266284045497307063145976554309581646296588250277538208536536707235246832006229434863036824943302728022627814072521550287779143098795471590166086127110992034137761535614240602750419273779566600218422784814291400357317994449880565561998694097368559441838280735294846028221794312017506048087362713328225868668197080783195287758120380576638620802713071119615740250518001806558361149156762801624728756185906795295352892004521499301141550876607041611205712336151211922107582484920860442001743931941351117304316024276326986503222744232407391054829644058506789784307468874521756999018685773107588671211839912517460303379375036254703594479718393936415852237480074507579846456116411855477707217530037527651554350770571134224799681327019191513107461134126152049982462083099495979079793352278008357438851834365924983517161055337701508922262022192552216673832591367375804517176884029570792017611912629801369627172010561746676770513676718634959041391228782307587964825557867474022784730845736113620456858556414993584824315800744146409960769825516633904693600672887884146052442971056158169927440010867258159530372148738861206444836517777104672208456754714144075149076607153764760846262291987180246138158536869203424626732156877003621240918117245428821525004935016501211847914605591143976327643894475689056191562517365990690183834972128453494073791247126030051193298346294548867396274226235592730005585161674013942137262119947974185331242604270732326648482533337532112801407471550918649979198979801547296517299770936132623907510977963900447843754647480760420498431823806188996889733025670326887024220598973271344187915828600856041891455103716056947567429327318583786510802657913767314445164485662585429388638575379589931954834837304248337353741519988748527741555261390203554972877748818360202989727606377395475491335215516307173604246025338160029734508628644963094231529382061538905389612643326161605504820271803365834774352443461539171550309053565388895880756479346171082629747655474399590787099176621831807095718825090406052081700045951500585897947098945608882131243887998397078170017031040527863358079468795672923695275653155005453968668792033635462701206564447535159107410725258445062525407625964532110834882604063289167198921684032869968313010268810816393149106025086149425665379933431045379194334584066490457729241902806119684098001342150483576280936988209445813185150789333277523026514648835256978737054472684552822122279119377077134478900220726804854076811345133759789188338325572420959301778477836901729135728161892243563473129571319583923613970914056074290661660624793681005548048992485447506077810882228382351060514341387604289248116813469548485069188900426979392290292798863418491730167388585714957656765088176339103366831331735830114134051132651151523298555890985093279859832968926858603458440494235002971822147671399997204503840221
+slope_zero 2 1000000 40 31415934389872006501202626838241472602756551816
+slope_zero 200 1 50 20474096027677123259381441127799191351275457597853765
+slope_zero 200 77 50 51430331426027335762427992203815371729880880233849519

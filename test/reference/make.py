@@ -1,7 +1,7 @@
 """Prints cases.txt, which holds mpmath's answers for test/large.stet.
 
 Each line is `value X ORDER DIGITS UNITS`, the same for `slope`, or `zero ORDER NUMBER DIGITS UNITS`,
-where UNITS is the answer times 10^DIGITS.
+the same for `slope_zero`, where UNITS is the answer times 10^DIGITS.
 """
 import sys
 
@@ -25,15 +25,20 @@ CASES = [
     ("zero", "3", 5000, 200),
     ("zero", "200", 1, 50),
     ("zero", "200", 77, 50),
+    ("slope_zero", "1", 1, 3000),
+    ("slope_zero", "2", 1000000, 40),
+    ("slope_zero", "200", 1, 50),
+    ("slope_zero", "200", 77, 50),
 ]
 
 
 def answer(kind, first, second, digits):
-    if kind != "zero":
+    if kind in ("value", "slope"):
         return besselj(second, mpf(first), derivative=int(kind == "slope"), maxprec=100000)
+    derivative = int(kind == "slope_zero")
     with mp.workdps(30):
-        rough = besseljzero(int(first), second)
-    return findroot(lambda x: besselj(int(first), x), (rough, rough + mpf("1e-20")))
+        rough = besseljzero(int(first), second, derivative)
+    return findroot(lambda x: besselj(int(first), x, derivative), (rough, rough + mpf("1e-20")))
 
 
 for kind, first, second, digits in CASES:
