@@ -89,8 +89,11 @@ pub inline fn excess(number: [u64], size: Size) -> Size {
 // Returns how many bits the number takes, without those that only repeat its sign.
 pub inline fn bit_length(number: [u64]) -> Size {
   require number.size > 0
+  claim magnitude(value_of(number)) <= big.power(2, result)
+  claim result == 0 or magnitude(value_of(number)) >= big.power(2, result - 1)
 
   top = excess(number, 1)
+  proof bits_of_top_word(number, top, number[top] ^ sign_word(number))
   64 * top + (number[top] ^ sign_word(number)).bit_width()
 }
 

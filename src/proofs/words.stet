@@ -136,3 +136,33 @@ pub proof fn limbs_needed(number: Nat, size: Int) {
     weights_grow(size, top)
   }
 }
+
+// `word` is the highest word that's needed, flipped if the number is negative.
+proof fn bits_of_top_word(number: [u64], top: Int, word: u64) {
+  spec (value, bits) = (value_of(number), 64 * top + word.bit_width())
+
+  require 0 <= top < number.size, word == number[top] ^ sign_of(number)
+  require fits(value, top + 1), top == 0 or not fits(value, top)
+
+  claim magnitude(value) <= big.power(2, bits)
+  claim bits == 0 or magnitude(value) >= big.power(2, bits - 1)
+
+  low_words(number, top + 1)
+  one_more_word(number, top)
+  width = word.bit_width()
+  flipped_by_sign(number[top])
+  prove word * weight(top) <= magnitude(value) <= (word + 1) * weight(top)
+  big.limb_place_value(top)
+  big.exponents_add(2, 64 * top, width)
+  prove word + 1 <= big.power(2, width) by { cases width }
+  mul_monotonic(word + 1, big.power(2, width), weight(top))
+  if word > 0 {
+    prove big.power(2, width - 1) <= word by { cases width }
+    big.exponents_add(2, 64 * top, width - 1)
+    mul_monotonic(big.power(2, width - 1), word, weight(top))
+  }
+}
+
+proof fn flipped_by_sign(word: u64) {
+  claim word ^ u64.max_value() == u64.max_value() - word and word ^ 0 == word
+}
