@@ -11,11 +11,12 @@ must only panic explicitly
 
 import big
 import ./src/argument
-import ./src/band
+import ./src/band { has_counted_modes }
 import ./src/fixed { has_shape }
-import ./src/mode
+import ./src/mode { has_found_zeros, was_found_rising }
 import ./src/orders { Request, gave_up_after, mirrored, two_runs_gave }
 import ./src/roots { is_found_zero }
+import ./src/run { Quantity }
 import ./src/settling
 
 pub type Argument = argument.Argument
@@ -155,7 +156,30 @@ pub fn modes(
   lower: Argument = Argument.zero(),
   attempts: Attempts = default_attempts,
 ) -> List<Mode> fails NotSettled {
+  spec quantity = if wall is :rigid { Quantity.slope } else { Quantity.value }
   claim terminates
+
+  // It has just the modes that two different runs counted between the bounds, and each of them
+  // once.
+  claim if band.is_empty(lower, upper) {
+    succeeds and result.is_empty()
+  } else {
+    fails or has_counted_modes(result, quantity, lower, upper)
+  }
+
+  // Each zero is what two different runs gave, in the search for its order and number.
+  claim if succeeds { has_found_zeros(result, quantity, digits) }
+
+  // To some count of digits, each zero was found to be less than the next.
+  claim if succeeds { was_found_rising(result, quantity) }
+
+  // It only fails when the counts, a zero or a pair's order has used up the caller's attempts.
+  claim if fails {
+    band.gave_up_after(attempts) or roots.zero failed _ or mode.is_lower failed _
+  }
+
+  claim before roots.zero(_, _, _, _, allowed) { allowed == attempts }
+  claim before mode.is_lower(_, _, _, allowed) { allowed == attempts }
 
   match wall {
     :soft => band.modes(:value, lower, upper, digits, attempts)

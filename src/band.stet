@@ -5,12 +5,76 @@
 import big { Integer, Nat }
 import ./argument { Argument }
 import ./fixed { Digits, Fixed, Order, ZeroNumber }
-import ./mode { Mode }
+import ./mode { Mode, has_found_zeros, times_listed, was_found_rising }
 import ./plan { Plans }
 import ./run { Quantity }
 import ./settling { Attempts, GuardBits, NotSettled }
 import ./sweep { Ratio }
 import ./tally { Tallies }
+
+// Says whether the upper bound is 0 or less, or isn't above the lower one.
+pub spec fn is_empty(lower: Argument, upper: Argument) -> Bool {
+  upper.numerator.value() <= 0
+    or upper.numerator.value() * lower.denominator.value()
+      <= lower.numerator.value() * upper.denominator.value()
+}
+
+// Says whether the list has each mode that was counted below the upper bound and not the lower one,
+// just once, and no other.
+pub spec fn has_counted_modes(
+  listed: [Mode],
+  quantity: Quantity,
+  lower: Argument,
+  upper: Argument,
+) -> Bool {
+  highest = upper.numerator.value() / upper.denominator.value()
+  (every order: Int { 0 <= order <= highest or has_numbers(listed, order, 0, 0) })
+    and every order in 0..highest + 1 { has_counted_order(listed, quantity, lower, upper, order) }
+}
+
+spec fn has_counted_order(
+  listed: [Mode],
+  quantity: Quantity,
+  lower: Argument,
+  upper: Argument,
+  order: Int,
+) -> Bool {
+  any Tallies.read(at_lower, _) returned some(skipped) {
+    counts(at_lower, lower, quantity, order, skipped)
+      and any Tallies.read(at_upper, _) returned some(last) {
+        counts(at_upper, upper, quantity, order, last) and has_numbers(listed, order, skipped, last)
+      }
+  }
+}
+
+// Says whether both runs at this bound show this count at this order.
+spec fn counts(
+  tallies: Tallies,
+  bound: Argument,
+  quantity: Quantity,
+  order: Int,
+  count: Int,
+) -> Bool {
+  is_at(tallies, bound, quantity) and tallies.both_show(order, count)
+}
+
+// Says whether the runs are at exactly this bound, or at 1 if it's less.
+spec fn is_at(tallies: Tallies, bound: Argument, quantity: Quantity) -> Bool {
+  (top, bottom) = (bound.numerator.value(), bound.denominator.value())
+  if top < bottom { tallies.is_for(1, 1, quantity) } else { tallies.is_for(top, bottom, quantity) }
+}
+
+// Says whether an order's listed modes are those after `skipped` and up to `last`, once each.
+spec fn has_numbers(listed: [Mode], order: Int, skipped: Int, last: Int) -> Bool {
+  every number: Int {
+    times_listed(listed, order, number) == Int(skipped < number <= last)
+  }
+}
+
+// Says whether the modes were counted this many times, and the runs never agreed on them all.
+pub spec fn gave_up_after(attempts: Int) -> Bool {
+  members.calls.size == attempts and every members returned listed { listed is none }
+}
 
 pub fn modes(
   quantity: Quantity,
@@ -19,17 +83,21 @@ pub fn modes(
   digits: Digits,
   attempts: Attempts,
 ) -> List<Mode> fails NotSettled {
+  claim if is_empty(lower, upper) { succeeds and result.is_empty() }
+  claim if succeeds and not is_empty(lower, upper) {
+    has_counted_modes(result, quantity, lower, upper)
+  }
+
+  claim if succeeds { has_found_zeros(result, quantity, digits) }
+  claim if succeeds { was_found_rising(result, quantity) }
+
   if upper.numerator.sign() <= 0 or not is_below(lower, upper) { return [] }
 
   var found = settling.settle(attempts, guard_bits => members(quantity, lower, upper, guard_bits))
 
   // Modes near x are about 4 / x apart, so with this many digits only a few print alike.
   sorting_digits = max(digits, u64(highest_order(upper)).bit_width() / 3 + 2)
-  mode.find_zeros(edit found, quantity, sorting_digits, attempts)
-  mode.sort(edit found, quantity, attempts)
-
-  // Rounding a rounded zero again could give the wrong digit.
-  if digits < sorting_digits { mode.find_zeros(edit found, quantity, digits, attempts) }
+  mode.find_and_sort(edit found, quantity, digits, sorting_digits, attempts)
   found
 }
 
@@ -41,13 +109,33 @@ fn members(
   upper: Argument,
   guard_bits: GuardBits,
 ) -> List<Mode>? {
+  require not upper.numerator.negative
+  claim if result is some(listed) { has_counted_modes(listed, quantity, lower, upper) }
+
   var at_lower = tallies_at(lower, quantity, guard_bits)
   var at_upper = tallies_at(upper, quantity, guard_bits)
   var found = List<Mode>()
-  for order in reverse 0..highest_order(upper) + 1 {
+  highest = highest_order(upper)
+  for order in reverse 0..highest + 1 {
+    invariant is_at(at_lower, lower, quantity) and at_lower.can_read(order - 1)
+    invariant is_at(at_upper, upper, quantity) and at_upper.can_read(order - 1)
+    invariant every entry in found { order <= entry.order <= highest }
+    invariant every done in order..highest + 1 {
+      has_counted_order(found, quantity, lower, upper, done)
+    }
+
     skipped = try at_lower.read(order)
     last = try at_upper.read(order)
+    spec before = found
     for below in skipped..last {
+      invariant every entry in found { order <= entry.order <= highest }
+      invariant has_numbers(found, order, skipped, below)
+      invariant every other: Int {
+        other == order or every n: Int {
+          times_listed(found, other, n) == times_listed(before, other, n)
+        }
+      }
+
       number = ZeroNumber.of(below + 1) else panic("a zero's number is from 1 to the zero itself")
       found.push(Mode { order, number, zero: Fixed { units: Integer.from_int(0), digits: 0 } })
     }
@@ -70,6 +158,8 @@ fn tallies_at(bound: Argument, quantity: Quantity, guard_bits: GuardBits) -> Tal
 
 // An order's zeros are all above the order, so none past the bound's whole part has one below it.
 fn highest_order(bound: Argument) -> Order {
+  claim result == bound.numerator.magnitude.value() / bound.denominator.value()
+
   whole = (bound.numerator.magnitude.div_rem(bound.denominator) else never).quotient
   Int(whole.to_u64() else never)
 }

@@ -1,28 +1,132 @@
 // The modes of a pipe, and how to put them in the order of their true zeros.
 import sorted
 import ./fixed { Digits, Fixed, Order, ZeroNumber }
-import ./roots
+import ./roots { is_found_zero }
 import ./run { Quantity }
 import ./settling { Attempts, NotSettled }
+
+part proofs/mode
 
 // `number` counts from 1 among all of the order's positive zeros.
 pub data Mode { order: Order, number: ZeroNumber, zero: Fixed }
 
+// Returns how many times a list has the mode of this order and number.
+pub spec fn times_listed(modes: [Mode], order: Int, number: Int) -> Int {
+  modes.count(mode => mode.order == order and mode.number == number)
+}
+
+pub spec fn has_same_modes(a: [Mode], b: [Mode]) -> Bool {
+  every order: Int {
+    every number: Int {
+      times_listed(a, order, number) == times_listed(b, order, number)
+    }
+  }
+}
+
+// Says whether each place has the same order and number in both lists, whatever its zero.
+spec fn has_same_places(a: [Mode], b: [Mode]) -> Bool {
+  a.size == b.size
+    and every i in 0..a.size { a[i].order == b[i].order and a[i].number == b[i].number }
+}
+
+// Says whether each zero is what two runs gave, in the search for its order and number.
+pub spec fn has_found_zeros(modes: [Mode], quantity: Quantity, digits: Int) -> Bool {
+  every mode in modes {
+    mode.zero.digits == digits
+      and is_found_zero(quantity, mode.order, mode.number, digits, mode.zero)
+  }
+}
+
+// Says whether, to some count of digits, a's zero has been found to be less than b's.
+spec fn was_found_lower(a: Mode, b: Mode, quantity: Quantity) -> Bool {
+  any roots.zero(of, order, number, _, _) returned low {
+    of == quantity
+      and order == a.order
+      and number == a.number
+      and any roots.zero(next_of, next_order, next_number, _, _) returned high {
+        next_of == quantity
+          and next_order == b.order
+          and next_number == b.number
+          and high.digits == low.digits
+          and low.units.value() < high.units.value()
+      }
+  }
+}
+
+pub spec fn was_found_rising(modes: [Mode], quantity: Quantity) -> Bool {
+  every i in 1..modes.size { was_found_lower(modes[i - 1], modes[i], quantity) }
+}
+
+// Says whether a's zero is less than b's, as they stand or as they were found again.
+spec fn is_below(a: Mode, b: Mode, quantity: Quantity) -> Bool {
+  a.zero.units.value() < b.zero.units.value() or was_found_lower(a, b, quantity)
+}
+
+spec fn is_rising(modes: [Mode], quantity: Quantity) -> Bool {
+  every i in 1..modes.size { is_below(modes[i - 1], modes[i], quantity) }
+}
+
+// Gives each mode its zero to `digits`, and puts them in the order of their true zeros. They're
+// sorted with `sorting_digits`, which is faster the fewer of them then print alike.
+pub fn find_and_sort(
+  edit modes: [Mode],
+  quantity: Quantity,
+  digits: Digits,
+  sorting_digits: Digits,
+  attempts: Attempts,
+) fails NotSettled {
+  require digits <= sorting_digits
+  claim if succeeds { has_same_modes(modes, old modes) }
+  claim if succeeds { has_found_zeros(modes, quantity, digits) }
+  claim if succeeds { was_found_rising(modes, quantity) }
+
+  find_zeros(edit modes, quantity, sorting_digits, attempts)
+  spec unsorted = modes
+  sort(edit modes, quantity, attempts)
+  spec rising = modes
+  proof {
+    places_keep_modes(unsorted, old modes)
+    sorting_keeps_modes(rising, unsorted)
+  }
+
+  prove has_found_zeros(rising, quantity, sorting_digits)
+  prove was_found_rising(rising, quantity)
+
+  // Rounding a rounded zero again could give the wrong digit.
+  if digits < sorting_digits { find_zeros(edit modes, quantity, digits, attempts) }
+  proof places_keep_modes(modes, rising)
+}
+
 // Gives each mode its zero, to these digits.
-pub fn find_zeros(edit modes: [Mode], quantity: Quantity, digits: Digits, attempts: Attempts)
+fn find_zeros(edit modes: [Mode], quantity: Quantity, digits: Digits, attempts: Attempts)
     fails NotSettled {
-  for edit mode in modes {
-    mode.zero = roots.zero(quantity, mode.order, mode.number, digits, attempts)
+  claim if succeeds { has_found_zeros(modes, quantity, digits) }
+  claim has_same_places(modes, old modes)
+
+  for i in 0..modes.size {
+    invariant has_same_places(modes, old modes) and has_found_zeros(modes[..i], quantity, digits)
+
+    modes[i].zero = roots.zero(quantity, modes[i].order, modes[i].number, digits, attempts)
   }
 }
 
 // Sorts modes by their true zeros. Their rounded zeros do most of that, and the rest is slow if
 // many of them print alike. It works in place, so that nothing is kept beyond the output.
-pub fn sort(edit modes: [Mode], quantity: Quantity, attempts: Attempts) fails NotSettled {
+fn sort(edit modes: [Mode], quantity: Quantity, attempts: Attempts) fails NotSettled {
+  claim is_permutation(modes, old modes)
+  claim if succeeds { is_rising(modes, quantity) }
+
   sorted.sort_unstable(edit modes, (a, b) => a.zero.units.compare(b.zero.units) < 0)
   for next in 1..modes.size {
+    invariant is_permutation(modes, old modes)
+      and is_rising(modes[..min(next, modes.size)], quantity)
+
     var at = next
     while at > 0 and not is_lower(modes[at - 1], modes[at], quantity, attempts) {
+      invariant 0 <= at <= next and is_permutation(modes, old modes)
+      invariant every i in 1..next + 1 { i == at or is_below(modes[i - 1], modes[i], quantity) }
+      invariant at == 0 or at == next or is_below(modes[at - 1], modes[at + 1], quantity)
+
       modes.swap(at - 1, at)
       at -= 1
     }
@@ -32,6 +136,13 @@ pub fn sort(edit modes: [Mode], quantity: Quantity, attempts: Attempts) fails No
 // Says whether a's true zero is below b's. No two modes of a wall share one, so enough digits
 // always tell them apart.
 fn is_lower(a: Mode, b: Mode, quantity: Quantity, attempts: Attempts) -> Bool fails NotSettled {
+  claim if succeeds {
+    if result { is_below(a, b, quantity) } else { is_below(b, a, quantity) }
+  }
+
+  // It only gives up once it has found both zeros again at each attempt, or one doesn't settle.
+  claim if fails { roots.zero failed _ or roots.zero.calls.size == 2 * attempts }
+
   if rounds_lower(a.zero, b.zero) is some(answer) { return answer }
 
   settling.settle(attempts, guard_bits => {
