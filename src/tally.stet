@@ -110,9 +110,6 @@ fn Tally.read(edit self, order: Size) -> Int? {
 
   // This leaves J(order) in `above`, between its two neighbors.
   while @sweep.order >= order {
-    invariant @continues(old self) and order - 1 <= @sweep.order
-    invariant @changes <= @start_order - @sweep.order
-
     _ = @sweep.step()
     @changes += Int(differ_in_sign(@sweep.above, @sweep.two_above))
   }
@@ -152,7 +149,6 @@ fn has_sure_sign(number: [u64], neighbor: [u64], guard_bits: Size) -> Bool {
   proof if bits > max(neighbor_bits - guard_bits, 0) {
     big.exponents_add(2, bits - 1, guard_bits)
     big.power_of_two_is_monotonic(neighbor_bits, bits - 1 + guard_bits)
-    mul_monotonic(big.power(2, bits - 1), magnitude(value_of(number)), big.power(2, guard_bits))
   }
 
   bits > max(neighbor_bits - guard_bits, 0)

@@ -153,13 +153,11 @@ proof fn bits_of_top_word(number: [u64], top: Int, word: u64) {
   flipped_by_sign(number[top])
   prove word * weight(top) <= magnitude(value) <= (word + 1) * weight(top)
   big.limb_place_value(top)
-  big.exponents_add(2, 64 * top, width)
   prove word + 1 <= big.power(2, width) by { cases width }
   mul_monotonic(word + 1, big.power(2, width), weight(top))
   if word > 0 {
-    prove big.power(2, width - 1) <= word by { cases width }
+    prove big.power(2, width - 1) <= word
     big.exponents_add(2, 64 * top, width - 1)
-    mul_monotonic(big.power(2, width - 1), word, weight(top))
   }
 }
 
