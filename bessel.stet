@@ -1,5 +1,5 @@
 // Whole runs of Bessel functions of the first kind, their slopes, the zeros of both, and the modes
-// of a round pipe, to any number of decimal places.
+// of a round pipe with their shapes, to any number of decimal places.
 //
 // Each number is worked out twice, from different starting orders and at different precisions, and
 // is returned only if both round to the same digits. If they don't, another attempt is made with
@@ -13,6 +13,7 @@ import big
 import ./src/argument
 import ./src/band { has_counted_modes }
 import ./src/fixed { has_shape }
+import ./src/heights
 import ./src/mode { has_found_zeros, was_found_rising }
 import ./src/orders { Request, gave_up_after, mirrored, two_runs_gave }
 import ./src/roots { is_found_zero }
@@ -30,6 +31,7 @@ pub type Order = fixed.Order
 pub type Count = fixed.Count
 pub type ZeroNumber = fixed.ZeroNumber
 pub type Mode = mode.Mode
+pub type InvalidPosition = heights.InvalidPosition
 
 // A soft wall's modes are the zeros of the values, and a rigid wall's are the zeros of the slopes.
 pub type Wall = soft | rigid
@@ -184,5 +186,21 @@ pub fn modes(
   match wall {
     :soft => band.modes(:value, lower, upper, digits, attempts)
     :rigid => band.modes(:slope, lower, upper, digits, attempts)
+  }
+}
+
+// Returns a mode's height at each position, rounded to `digits` decimal places. That's J_order at
+// the mode's true zero times the position, so the digits that its band had don't matter. `wall` is
+// that band's wall, and a position is a fraction of the radius, from 0 at the center to 1.
+pub fn shape(
+  mode: Mode,
+  wall: Wall,
+  positions: [Argument],
+  digits: Digits,
+  attempts: Attempts = default_attempts,
+) -> List<Fixed> fails InvalidPosition | NotSettled {
+  match wall {
+    :soft => heights.evaluate(mode, :value, positions, digits, attempts)
+    :rigid => heights.evaluate(mode, :slope, positions, digits, attempts)
   }
 }

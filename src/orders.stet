@@ -102,7 +102,7 @@ fn at_zero(request: Request) -> List<Fixed> {
   })
 }
 
-fn units_at_zero(quantity: Quantity, order: Size, digits: Digits) -> Integer {
+pub fn units_at_zero(quantity: Quantity, order: Size, digits: Digits) -> Integer {
   match (quantity, order) {
     (:value, 0) => power_of_ten(digits)
     // This is a half. With no decimal places it rounds to 0, as the slopes on both sides of it do.

@@ -5,7 +5,7 @@ import ./guess
 import ./plan { Plan, Plans }
 import ./rounding { Fraction }
 import ./run { Quantity }
-import ./settling { Attempts, NotSettled }
+import ./settling { Attempts, GuardBits, NotSettled }
 import ./sweep { Ratio, Sweep }
 import ./words
 
@@ -16,6 +16,9 @@ type Point = Int where 1 <= it <= limit
 
 // The positive number `scaled / 2^(64 point)`.
 data Estimate { scaled: Integer, point: Point } where not scaled.negative and not scaled.is_zero()
+
+// One zero, as a coarse run and a fine run each found it.
+pub data Estimates { coarse: Ratio, fine: Ratio }
 
 // Says whether the search for the `index`th zero of this order returned this one, from two runs.
 pub spec fn is_found_zero(
@@ -97,7 +100,7 @@ pub fn zero(
 
   start = first_guess(quantity, order, index)
   units = settling.settle(attempts, guard_bits => {
-    rough = approach(quantity, order, start, (plan.bits_for(digits) + guard_bits) / 3 + 4)
+    rough = approach(quantity, order, start, rough_bits(digits, guard_bits))
     compare_runs(
       quantity,
       order,
@@ -108,6 +111,28 @@ pub fn zero(
   })
 
   Fixed { units, digits }
+}
+
+// Returns what one attempt's two runs find for the `index`th zero, before they're rounded or
+// compared. Each is meant to be right to its run's guard bits beyond `digits`.
+pub fn estimates(
+  quantity: Quantity,
+  order: Order,
+  index: ZeroNumber,
+  digits: Digits,
+  guard_bits: GuardBits,
+) -> Estimates {
+  start = first_guess(quantity, order, index)
+  rough = approach(quantity, order, start, rough_bits(digits, guard_bits))
+  plans = Plans.new(rough.ratio(), :ratio, digits, guard_bits)
+  (coarse, _) = correct(quantity, order, rough, plans.coarse)
+  (fine, _) = correct(quantity, order, coarse, plans.fine)
+  Estimates { coarse: coarse.ratio(), fine: fine.ratio() }
+}
+
+// Returns how many good bits an estimate needs, for the coarse run's one correction to be enough.
+fn rough_bits(digits: Digits, guard_bits: GuardBits) -> Size {
+  (plan.bits_for(digits) + guard_bits) / 3 + 4
 }
 
 fn first_guess(quantity: Quantity, order: Order, index: Size) -> Estimate {
