@@ -3,7 +3,7 @@ import bessel { Argument, Fixed, Mode, Wall }
 import sim
 import tasks { Limits, StopReport }
 
-type Call = values | slopes | zeros | slope_zeros
+type Call = values | slopes | zeros | slope_zeros | shape
 
 // Returns three numbers, from a recurrence that starts above the order `height`.
 fn Call.make(self, height: Size, digits: Size, fraction: Str = "") -> List<Fixed> {
@@ -13,6 +13,11 @@ fn Call.make(self, height: Size, digits: Size, fraction: Str = "") -> List<Fixed
     :slopes => bessel.slopes(x, 3, digits, first: height / 2)
     :zeros => bessel.zeros(0, 3, digits, first: height / 3)
     :slope_zeros => bessel.slope_zeros(0, 3, digits, first: height / 3)
+    :shape => {
+      mode = Mode { order: 0, number: height / 3, zero: Call.zeros.make(height, 0)[0] }
+      positions = ["0.5", "0.9{fraction}", "1"].map(text => Argument.parse(text))
+      bessel.shape(mode, :soft, positions, digits)
+    }
   }
 }
 
@@ -65,4 +70,15 @@ test "a narrow band that's a hundred times as high asks the heap for little more
   high =
     sim.bytes_allocated(() => { _ = narrow_band(wall, 10_000) }) / narrow_band(wall, 10_000).size
   expect high <= 2 * low
+}
+
+// A height asks the heap for about as much as its zero does. So a hundred of them ask for about 50
+// times what one does, and would ask for 100 times if each found the zero again.
+test "a shape's positions share one search for its zero" {
+  mode = bessel.modes(:soft, Argument.from_int(3), 5)[0]
+  half = Argument.parse("0.5")
+  many = List.filled(100, half)
+  for_one = sim.bytes_allocated(() => { _ = bessel.shape(mode, :soft, [half], 15) })
+  for_many = sim.bytes_allocated(() => { _ = bessel.shape(mode, :soft, many, 15) })
+  expect for_many <= 75 * for_one
 }

@@ -1,5 +1,6 @@
-import bessel { Argument, Fixed, InvalidPosition, Mode, Wall }
+import bessel { Argument, Fixed, InvalidPosition, Mode, NotSettled, Wall }
 import big { Integer }
+import ./series
 
 fn printed(numbers: [Fixed]) -> Text { numbers.map(number => "{number}").join(" ") }
 
@@ -55,3 +56,95 @@ test "a position outside the pipe refuses the whole call" {
 }
 
 expect "{InvalidPosition { index: 1 }}" == "the position at index 1 isn't from 0 to 1"
+
+test "a bad position is refused even after one that wouldn't settle, and the first is named" {
+  across = positions("{before_half} 1 {each("-1e-9999", "-1", "2", "1099511627776")} 0 -5")
+  expect bessel.shape(listed(:soft, 0, 1, 3), :soft, across, 0, attempts: 1) fails InvalidPosition {
+    index: 2,
+  }
+}
+
+// A soft wall's (0, 1) falls through a half between these, which is a tie with no decimal places.
+const before_half = "0.632538211680633051984523618075528018518438294575"
+const after_half = "0.632538211680633051984523618075528018518438294576"
+
+test "a height near a tie takes more attempts, and the whole call is told if they run out" {
+  mode = listed(:soft, 0, 1, 3)
+  across = positions("0 0.9 {before_half} 0.1 {after_half} 1")
+  expect bessel.shape(mode, :soft, across, 0, attempts: 3) fails NotSettled { attempts: 3 }
+  expect printed(bessel.shape(mode, :soft, across, 0, attempts: 4)) == "1 0 1 1 0 0"
+  expect printed(bessel.shape(mode, :soft, across, 0)) == "1 0 1 1 0 0"
+}
+
+test "the digits that a mode was listed to don't change its heights" {
+  (wall, across) = (each(Wall.all), positions("0.3 0.99 1"))
+  expect bessel.shape(listed(wall, 2, 3, 12, digits: each(0, 3, 20)), wall, across, 60)
+    == bessel.shape(listed(wall, 2, 3, 12, digits: 100), wall, across, 60)
+}
+
+// Returns a mode as a band would list it, without listing the others.
+fn Wall.mode(self, order: Size, number: Size, digits: Size = 0) -> Mode {
+  zeros = match self {
+    :soft => bessel.zeros(order, 1, digits, first: number)
+    :rigid => bessel.slope_zeros(order, 1, digits, first: number)
+  }
+
+  Mode { order, number, zero: zeros[0] }
+}
+
+test "at a soft wall, every mode is zero to any digits, with no minus sign" (
+  order: u8,
+  skipped: u8,
+  digits: u8,
+) {
+  mode = Wall.soft.mode(order, Int(skipped) + 1)
+  expect printed(bessel.shape(mode, :soft, positions("1"), digits, attempts: 1))
+    == if digits == 0 { "0" } else { "0." + "0".repeat(digits) }
+}
+
+test "a negative height that rounds to zero has no minus sign" {
+  (mode, across) = (listed(:soft, 0, 2, 6), positions("0.99999"))
+  expect printed(bessel.shape(mode, :soft, across, 5)) == "-0.00002"
+  expect printed(bessel.shape(mode, :soft, across, 4)) == "0.0000"
+}
+
+// Finding either of these zeros would take hours.
+test "the center, an empty list and a refusal take no time, however high the mode is" {
+  (order, center) = each((0, "1.000"), (1, "0.000"))
+  mode = Mode { order, number: 1 << 38, zero: Fixed { units: Integer.from_int(0), digits: 0 } }
+  wall = each(Wall.all)
+  expect printed(bessel.shape(mode, wall, positions("0 -0.0"), 3)) == "{center} {center}"
+  expect bessel.shape(mode, wall, [], 3).is_empty()
+  expect bessel.shape(mode, wall, positions("0.5 2"), 3) fails InvalidPosition { index: 1 }
+}
+
+// The plain version: the power series, at the position times a zero with digits to spare.
+fn by_series(wall: Wall, order: Size, number: Size, position: Argument, digits: Size) -> Fixed {
+  zero = wall.mode(order, number, digits + 60).zero
+  top = zero.units.mul(position.numerator)
+  bottom = Integer.from_int(10).pow(zero.digits).mul(position.denominator.to_integer())
+  Fixed { units: series.value(order, top, bottom, digits), digits }
+}
+
+type Low = Int where 0 <= it <= 40
+type Number = Int where 1 <= it <= 12
+type Places = Int where 0 <= it <= 80
+
+test "each height agrees with the power series" (
+  wall: Wall,
+  order: Low,
+  number: Number,
+  tops: [u8; 4],
+  digits: Places,
+) {
+  across = tops.map(top => ratio(top, 255))
+  expect bessel.shape(wall.mode(order, number), wall, across, digits)
+    == across.map(position => by_series(wall, order, number, position, digits))
+}
+
+test "heights agree with the power series at awkward positions" {
+  (wall, order, digits) = (each(Wall.all), each(0, 1, 9), each(0, 19, 250))
+  across = positions("1e-9999 1e-240 1e-18 0.{"142857".repeat(60)} 0.{"9".repeat(200)} 1")
+  expect bessel.shape(wall.mode(order, 2), wall, across, digits)
+    == across.map(position => by_series(wall, order, 2, position, digits))
+}
