@@ -1,9 +1,9 @@
 // Times the package, from everyday sizes up to large ones.
-import bessel { Argument, NotSettled }
+import bessel { Argument, InvalidPosition, Mode, NotSettled }
 
 const min_time = 300ms
 
-fn time<T: Owned>(name: Str, work: fn() -> List<T> fails NotSettled) {
+fn time<T: Owned>(name: Str, work: fn() -> List<T> fails InvalidPosition | NotSettled) {
   start = Clock.monotonic()
   var calls = 0, numbers = 0
   while calls == 0 or Clock.monotonic() - start < min_time {
@@ -28,6 +28,15 @@ fn time_modes(lower: Str, upper: Str, digits: Size) {
   time(
     "modes from {lower} to {upper}, {digits} digits",
     () => bessel.modes(:rigid, to, digits, from),
+  )
+}
+
+fn time_shape(order: Size, number: Size, count: Size, digits: Size) {
+  mode = Mode { order, number, zero: bessel.slope_zeros(order, 1, 0, first: number)[0] }
+  positions = List.filled_by(count, i => Argument.parse("{F64(i + 1) / F64(count)}"))
+  time(
+    "shape of ({order}, {number}), {digits} digits",
+    () => bessel.shape(mode, :rigid, positions, digits),
   )
 }
 
@@ -57,4 +66,9 @@ fn main() {
   time_modes("0", "1000", 10)
   time_modes("2000", "2000.008", 12)
   time_modes("1000000", "1000000.00004", 12)
+
+  time_shape(1, 1, 100, 10)
+  time_shape(37, 47, 1_000, 10)
+  time_shape(1, 1, 100, 1_000)
+  time_shape(0, 300_000, 100, 10)
 }

@@ -7,6 +7,14 @@ const cases: Str = embed "reference/cases.txt"
 
 fn number(text: Str) -> Int { text.to_int() else panic("cases.txt has a bad number") }
 
+// The mode is written as "ORDER,NUMBER". Its listed zero isn't read, so it's left blank.
+fn height(wall: Wall, name: Str, position: Str, digits: Size) -> List<Fixed> {
+  [order, index] = name.split(',').map(number) else panic("cases.txt has a bad mode")
+  zero = Fixed { units: Integer.from_int(0), digits: 0 }
+  mode = bessel.Mode { order, number: index, zero }
+  bessel.shape(mode, wall, [Argument.parse(position)], digits)
+}
+
 fn matches_reference(line: Str) -> Bool {
   [kind, first, second, places, units] = line.words().list() else panic("cases.txt has a bad line")
   digits = number(places)
@@ -15,6 +23,8 @@ fn matches_reference(line: Str) -> Bool {
     "slope" => bessel.slopes(Argument.parse(first), 1, digits, first: number(second))
     "zero" => bessel.zeros(number(first), 1, digits, first: number(second))
     "slope_zero" => bessel.slope_zeros(number(first), 1, digits, first: number(second))
+    "soft" => height(:soft, first, second, digits)
+    "rigid" => height(:rigid, first, second, digits)
     else => panic("cases.txt has a bad kind")
   }
 
@@ -94,6 +104,23 @@ fn is_found_in_band(order: Size, index: Size) -> Bool {
     and modes.all(mode => lower.compare(mode.zero.units) <= 0 <= upper.compare(mode.zero.units))
 }
 
+// Between the center and the wall, a soft wall's mode crosses zero once for each lower mode of its
+// order.
+fn has_its_rings(order: Size, index: Size, steps: Size) -> Bool {
+  mode = bessel.Mode { order, number: index, zero: bessel.zeros(order, 1, 0, first: index)[0] }
+  positions = List.filled_by(steps + 1, step => {
+    Argument.from_ratio(Integer.from_int(step), Integer.from_int(steps))
+  })
+
+  heights = bessel.shape(mode, :soft, positions, 20)
+  var changes = 0
+  for i in 1..steps {
+    changes += Int(heights[i].units.negative != heights[i - 1].units.negative)
+  }
+
+  changes == index - 1 and heights[steps].units.is_zero()
+}
+
 fn report(name: Str, has_passed: Bool) -> Size {
   Console.print("{if has_passed { "ok" } else { "WRONG" }}: {name}")
   Int(not has_passed)
@@ -114,5 +141,6 @@ fn main() -> u8 {
   wrong += report("a soft wall up to 500", is_whole_band(:soft, 500))
   wrong += report("a rigid wall up to 500", is_whole_band(:rigid, 500))
   wrong += report("a narrow band above a million", is_found_in_band(1_000_000, 100_000))
+  wrong += report("a shape at 100,001 positions", has_its_rings(37, 47, 100_000))
   u8(wrong > 0)
 }

@@ -16,3 +16,9 @@ slope_zero 1 1 3000 184118378134065930264362951364444332243612703909681926435046
 slope_zero 2 1000000 40 31415934389872006501202626838241472602756551816
 slope_zero 200 1 50 20474096027677123259381441127799191351275457597853765
 slope_zero 200 77 50 51430331426027335762427992203815371729880880233849519
+soft 0,1 0.3 3000 874050524824817379777311654062859375803004148905997851072688179589481372373588154343697880170141792311630277899895976556381510023852035825874240281345750638571967052279696036264186565044840713499625228039829147555192486432310902907594996348917921093188108746796503345738608378430718637243020516187675355566035840147754968863021729490042439183264482799054324914905581634527155239486483456526546441110535638655328945653220968234523976105674527782898499121874392194564003290896410909426485564967648059523686242231841852489392827021553502841812311408258694035942922584340165611086540967151283062842476365668412507051210410212518595197454325808701208139864644200392831940996650620603322666309973384179353155563731002999034784962850285159542575524682259291772746235219743963918743493765048213883062563936440144298715776552567627018744121208198450495509592612498362080468330832564156985808199911744112234679791496527386881610372721500673729423602574889692450451408355841494625025839416353157931985639317787331078902427632860659849241042849037970372308859719134762556020367465336173274998880138850995704009617602879883682388429377463873032084406827514568466305727081906007219760368507820763268240583178332832556379397560308441445480357511000499528803423739361360795847277670270959218064588219364449732478727517480200697525940829100202368774637007891723698380583247343161281747373166674916063674492716034491737454905924316996851317553575570524133119797590838052007459016821565321042937908140422107728712527546129965297121642106659527659923206371427718386262728991080390136456381681139654675949510169896792661002714267280557408258598582627775467341047320387306136774277045295851652287036651329816543012097609230473253340521819949538843307327632329831408323557982071503155655217670369330543424890328595083106022581920417746499531229563623176319355236253924329599072879300753290333911919795942277453905114093154310301552509303146271300468722125304511643663166604793409592349764098754425760573719238619907997301651016795447635559821234254944629811214264651673327985952342764699228966268758954367107863114868125042263585968245497181848609376449536106122161334219848970936910118600211854239409839603203391982215019262363634020079464440681130275062999767469241284012990704149440455877226692298120160731467384742196372619462664925782934913737517804415931932574543557176880422004390035523959010353432857893813097629246834044453810074198160173467281384889906411316737874638849101255374172821982370424026452249337792690864241159391609628744084046218398161655611831294500237811135269328073704940994205102872370371251927116941631314292185729228038354564904973975372738770980520356783946471787333295606956335505883159581758214055963356308145884847644211671759752218281532665880680700939760230769185201618995766597016194843327551021519213206357066537755437416565085652199511890867441790036057303816802508512773642538758855926257600096972286110822322673348248645525764229524363985452494246103078617805102323766412882016686665
+soft 0,1000000 0.999 40 3537302719732099442210871839130763
+soft 200,77 0.25 50 3080468004823592887592797717
+rigid 1,1 1 3000 581865224281596379329345393689708600295189078797645889979029369316026403525988063032247668136758366303267024246269796059257925132343918002936328322432924404627766894765382634283877486063692165223950881861411777941990600871926330218924099275949030401704157092855073385910596273689263943128749715921954139315679142239813067007592271603838382930865460004060306911589795917702951051305745646865792110727195650405576178931622265688403227662150326950875863999668788169079730114983333555328640235431035314249425209812072490149835029161736489711782397451888410495597671916845263767698940305961827744396857114975306918036467053643710054679935347737982567794406582255511976266717485415683831583537300220101920576576960408445494325934407536466405274018448779415476798478545327355583887477628967829357108386650615849147085097176023489203219527796525312706247429823537230643785377894370639526415937395576981658088174729606361700135090090558825968828808323807517239040711445126990712378961629949663427196322160413757316572678891457992200528105508038756383139995765007287090008933903722739965272112366228822064918636499709760426131811573904413510680654972346442688030183330207268056777611271435366360737798401089754808392419044805153255555553534125215482582083653659797424386456107164787169838002066869865127053919462437499500711292952396615577781924406739401973774807206082084317237766087921142303156119253064536637132889282427376607425114561321750790780159545726880661193713761836302876928175368034317376705720625274406377402255134686083546563671783803220178579507799665183573270451736372217349250143334334745431583515546293892007583354859718069015992166913667393300347052366309049195945022318495674329111300801735657087780313101946272017687485385835261770047126112896000428230741463668093065991984778273149018919219546918910639319086110567194563137070005253737086425324725982046154951180384922501715348474008773463253789567875496842767652802979066396212852159350827927488715172956026184819687331062443856026024263083978439659769592658897459673647716424626130605615449115125267303577168206975904169443893610946093932487362457844253206916670600160250964853795601670801318472659855471692595022897099930433962246552461550212472523104341563955214704317400355959380023498357079789152635659642327915624003817759103615591543992891676625404963653474267368337239769806643896713022416107725497293760504320264463325408422319654221615110647448926490096753394084557786306266349014829138422649088730170643395081060093111831429006972139560067534739829171599808184556671079572941427528795564584207869711072703156369394160742733138112608679606723470323575732513230181316631806157042331113278304561890079492566759901210233951664970790013448598328025520871095832080569652898867433922500565416305502530988824376357962335416933119965841847559954470135956222572783765308481096380357284292271964446069154000963878554506844174737155901414655032018932467217554958403278384742713065986285214843280123247495334955446564169412549880058215297
+rigid 2,1000000 1e-5 40 -1065841266492326395532149454416223918494
+rigid 200,1 0.9 50 59533229741415858692967476774818847402107987429

@@ -1,7 +1,8 @@
 """Prints cases.txt, which holds mpmath's answers for test/large.stet.
 
 Each line is `value X ORDER DIGITS UNITS`, the same for `slope`, or `zero ORDER NUMBER DIGITS UNITS`,
-the same for `slope_zero`, where UNITS is the answer times 10^DIGITS.
+the same for `slope_zero`, or `soft ORDER,NUMBER POSITION DIGITS UNITS` for a mode's height, the same
+for `rigid`, where UNITS is the answer times 10^DIGITS.
 """
 import sys
 
@@ -29,12 +30,22 @@ CASES = [
     ("slope_zero", "2", 1000000, 40),
     ("slope_zero", "200", 1, 50),
     ("slope_zero", "200", 77, 50),
+    ("soft", "0,1", "0.3", 3000),
+    ("soft", "0,1000000", "0.999", 40),
+    ("soft", "200,77", "0.25", 50),
+    ("rigid", "1,1", "1", 3000),
+    ("rigid", "2,1000000", "1e-5", 40),
+    ("rigid", "200,1", "0.9", 50),
 ]
 
 
 def answer(kind, first, second, digits):
     if kind in ("value", "slope"):
         return besselj(second, mpf(first), derivative=int(kind == "slope"), maxprec=100000)
+    if kind in ("soft", "rigid"):
+        order, number = first.split(",")
+        zero = answer("zero" if kind == "soft" else "slope_zero", order, int(number), digits)
+        return answer("value", zero * mpf(second), int(order), digits)
     derivative = int(kind == "slope_zero")
     with mp.workdps(30):
         rough = besseljzero(int(first), second, derivative)
