@@ -13,7 +13,7 @@ import big
 import ./src/argument
 import ./src/band { has_counted_modes }
 import ./src/fixed { has_shape }
-import ./src/heights
+import ./src/heights { is_found_height, is_in_pipe }
 import ./src/mode { has_found_zeros, was_found_rising }
 import ./src/orders { Request, gave_up_after, mirrored, two_runs_gave }
 import ./src/roots { is_found_zero }
@@ -199,6 +199,31 @@ pub fn shape(
   digits: Digits,
   attempts: Attempts = default_attempts,
 ) -> List<Fixed> fails InvalidPosition | NotSettled {
+  spec quantity = if wall is :rigid { Quantity.slope } else { Quantity.value }
+  claim if succeeds { has_shape(result, positions.size, digits) }
+  claim terminates
+
+  // It's refused just when a position is outside the pipe.
+  claim (fails InvalidPosition(_)) == any position in positions { not is_in_pipe(position) }
+
+  // At the center, order zero is exactly one and every higher order is exactly zero. Anywhere else,
+  // each height is what two different runs gave at its own position.
+  claim if succeeds {
+    every i, position in positions {
+      if position.numerator.value() == 0 {
+        result[i].units.value() == if mode.order == 0 { big.power(10, digits) } else { 0 }
+      } else {
+        is_found_height(mode, quantity, position, digits, result[i].units.value())
+      }
+    }
+  }
+
+  // It only fails to settle when a height away from the center has used up the caller's attempts.
+  claim if fails NotSettled(_) { heights.settled_height failed _ }
+  claim before heights.settled_height(_, _, position, _, allowed, _) {
+    position.numerator.value() > 0 and allowed == attempts
+  }
+
   match wall {
     :soft => heights.evaluate(mode, :value, positions, digits, attempts)
     :rigid => heights.evaluate(mode, :slope, positions, digits, attempts)

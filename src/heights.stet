@@ -5,7 +5,7 @@
 // steeper than 1, so an estimate's error moves the height by no more than that error.
 import big { Integer }
 import ./argument { Argument }
-import ./fixed { Digits, Fixed, Order }
+import ./fixed { Digits, Fixed, Order, has_shape }
 import ./mode { Mode }
 import ./orders
 import ./plan { Plans }
@@ -21,6 +21,86 @@ pub InvalidPosition is Shown {
   fn text(self) -> Text { "the position at index {@index} isn't from 0 to 1" }
 }
 
+pub spec fn is_in_pipe(position: Argument) -> Bool {
+  0 <= position.numerator.value() <= position.denominator.value()
+}
+
+// Says whether two runs have both given these units at the mode's order, each at the position times
+// its own estimate of the mode's zero, and one had a higher starting order and more words.
+pub spec fn is_found_height(
+  mode: Mode,
+  quantity: Quantity,
+  position: Argument,
+  digits: Digits,
+  units: Int,
+) -> Bool {
+  any guard_bits: GuardBits {
+    zero = roots.estimates(quantity, mode.order, mode.number, digits, guard_bits)
+    two_runs_gave(mode.order, zero, position, digits, guard_bits, units)
+  }
+}
+
+// The estimates have to be from the runs' own attempt, which `guard_bits` identifies.
+spec fn two_runs_gave(
+  order: Int,
+  zero: Estimates,
+  position: Argument,
+  digits: Int,
+  guard_bits: Int,
+  units: Int,
+) -> Bool {
+  any Run.read(coarse, _) returned some(_) {
+    gives(coarse, order, zero.coarse, position, digits, units)
+      and coarse.plan.guard_bits == guard_bits
+      and any Run.read(fine, _) returned some(_) {
+        gives(fine, order, zero.fine, position, digits, units)
+          and fine.sweep.is_finer_than(coarse.sweep)
+      }
+  }
+}
+
+spec fn gives(
+  run: Run,
+  order: Int,
+  zero: Ratio,
+  position: Argument,
+  digits: Int,
+  units: Int,
+) -> Bool {
+  run.sweep.x.numerator.value() == position.numerator.value() * zero.numerator.value()
+    and run.sweep.x.denominator.value() == position.denominator.value() * zero.denominator.value()
+    and run.quantity == :value
+    and run.digits == digits
+    and run.shows(order, units)
+}
+
+// Says whether each entry is what the search for the mode's zero gives, at its key's guard bits.
+spec fn are_estimates(
+  zeros: Map<GuardBits, Estimates>,
+  mode: Mode,
+  quantity: Quantity,
+  digits: Digits,
+) -> Bool {
+  every guard_bits, zero in zeros {
+    zero == roots.estimates(quantity, mode.order, mode.number, digits, guard_bits)
+  }
+}
+
+// Says whether the height is exact at the center, and was found by two runs anywhere else.
+spec fn is_height(
+  mode: Mode,
+  quantity: Quantity,
+  position: Argument,
+  digits: Digits,
+  units: Int,
+) -> Bool {
+  if position.numerator.value() == 0 {
+    units == if mode.order == 0 { big.power(10, digits) } else { 0 }
+  } else {
+    is_found_height(mode, quantity, position, digits, units)
+  }
+}
+
 // Returns the height at each position. The mode is a zero of `quantity`.
 pub fn evaluate(
   mode: Mode,
@@ -29,23 +109,31 @@ pub fn evaluate(
   digits: Digits,
   attempts: Attempts,
 ) -> List<Fixed> fails InvalidPosition | NotSettled {
+  claim (fails InvalidPosition(_)) == any position in positions { not is_in_pipe(position) }
+  claim if succeeds { has_shape(result, positions.size, digits) }
+  claim if succeeds {
+    every i, position in positions {
+      is_height(mode, quantity, position, digits, result[i].units.value())
+    }
+  }
+
+  claim if fails NotSettled(_) { settled_height failed _ }
+
   if positions.find_where(is_outside) is some(index) { fail InvalidPosition { index } }
 
-  // Finding the zero takes longer than a height does, so the positions share each attempt's.
+  // Finding the zero can take longer than a height does, so the positions share each attempt's.
   var zeros = Map<GuardBits, Estimates>()
   var heights = List<Fixed>()
-  for position in positions {
+  for at, position in positions {
+    invariant are_estimates(zeros, mode, quantity, digits) and has_shape(heights, at, digits)
+    invariant every i in 0..at {
+      is_height(mode, quantity, positions[i], digits, heights[i].units.value())
+    }
+
     units = if position.numerator.is_zero() {
       orders.units_at_zero(:value, mode.order, digits)
     } else {
-      settling.settle(attempts, guard_bits => {
-        zero = zeros.get_or_insert_by(guard_bits, () => {
-          roots.estimates(quantity, mode.order, mode.number, digits, guard_bits)
-        })
-
-        plans = Plans.new(stretched(position, zero.coarse), :values, digits, guard_bits)
-        compare_runs(mode.order, zero, position, digits, plans)
-      })
+      settled_height(mode, quantity, position, digits, attempts, edit zeros)
     }
 
     heights.push(Fixed { units, digits })
@@ -54,8 +142,42 @@ pub fn evaluate(
   heights
 }
 
+// Returns a height away from the center. `zeros` holds the estimates of the attempts made so far.
+pub fn settled_height(
+  mode: Mode,
+  quantity: Quantity,
+  position: Argument,
+  digits: Digits,
+  attempts: Attempts,
+  edit zeros: Map<GuardBits, Estimates>,
+) -> Integer fails NotSettled {
+  require position.numerator.sign() > 0
+  proved require are_estimates(zeros, mode, quantity, digits)
+  claim are_estimates(zeros, mode, quantity, digits)
+  claim if succeeds {
+    is_found_height(mode, quantity, position, digits, result.value())
+  }
+
+  claim if fails {
+    compare_runs.calls.size == attempts and every compare_runs returned units { units is none }
+  }
+
+  settling.settle(attempts, guard_bits => {
+    invariant are_estimates(zeros, mode, quantity, digits)
+
+    zero = zeros.get_or_insert_by(guard_bits, () => {
+      roots.estimates(quantity, mode.order, mode.number, digits, guard_bits)
+    })
+
+    plans = Plans.new(stretched(position, zero.coarse), :values, digits, guard_bits)
+    compare_runs(mode.order, zero, position, digits, plans)
+  })
+}
+
 fn is_outside(position: Argument) -> Bool {
-  position.numerator.negative or position.numerator.magnitude.compare(position.denominator) > 0
+  claim result == not is_in_pipe(position)
+
+  position.numerator.sign() < 0 or position.numerator.magnitude.compare(position.denominator) > 0
 }
 
 // Returns the height if both runs give the same one.
@@ -66,7 +188,12 @@ fn compare_runs(
   digits: Digits,
   plans: Plans,
 ) -> Integer? {
-  require not position.numerator.is_zero()
+  require position.numerator.sign() > 0
+  claim if result is some(units) {
+    two_runs_gave(order, zero, position, digits, plans.coarse.guard_bits, units.value())
+  }
+
+  claim if result is none { last settling.agreed returned none }
 
   var coarse = Run.new(stretched(position, zero.coarse), :value, order, digits, plans.coarse)
   var fine = Run.new(stretched(position, zero.fine), :value, order, digits, plans.fine)

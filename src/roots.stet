@@ -50,6 +50,22 @@ spec fn two_runs_found(quantity: Quantity, order: Int, digits: Int, units: Int) 
   }
 }
 
+// Says whether two corrections for this quantity and order gave just these estimates, and the fine
+// one's sweep had a higher starting order and more words than the other's.
+spec fn two_runs_estimated(quantity: Quantity, order: Int, found: Estimates) -> Bool {
+  any Estimate.corrected(_, coarse_of, coarse) returned first {
+    coarse_of == quantity
+      and coarse.order == order
+      and first.0.is_ratio(found.coarse)
+      and any Estimate.corrected(_, fine_of, fine) returned second {
+        fine_of == quantity
+          and fine.order == order
+          and second.0.is_ratio(found.fine)
+          and fine.is_finer_than(coarse)
+      }
+  }
+}
+
 // Returns `count` consecutive zeros, from the `first`th up.
 pub fn zeros(
   quantity: Quantity,
@@ -122,6 +138,13 @@ pub fn estimates(
   digits: Digits,
   guard_bits: GuardBits,
 ) -> Estimates {
+  claim two_runs_estimated(quantity, order, result)
+
+  // The runs correct what came of the guess at this zero, and no other.
+  claim before approach(of, at, start, _) {
+    of == quantity and at == order and start == first_guess(quantity, order, index)
+  }
+
   start = first_guess(quantity, order, index)
   rough = approach(quantity, order, start, rough_bits(digits, guard_bits))
   plans = Plans.new(rough.ratio(), :ratio, digits, guard_bits)
@@ -257,6 +280,10 @@ fn Estimate.with_point(self, point: Point) -> Estimate {
 
 fn Estimate.ratio(self) -> Ratio {
   Ratio { numerator: @scaled.magnitude, denominator: Nat.from_u64(1).shl(64 * @point) }
+}
+
+spec fn Estimate.is_ratio(self, x: Ratio) -> Bool {
+  x.numerator.value() == @scaled.value() and x.denominator.value() == big.power(2, 64 * @point)
 }
 
 spec fn Estimate.in_units(self, digits: Int) -> Fraction {
