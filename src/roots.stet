@@ -145,6 +145,16 @@ pub fn estimates(
     of == quantity and at == order and start == first_guess(quantity, order, index)
   }
 
+  claim any approach returned rough {
+    any correct(_, _, from, _) returned first {
+      from == rough
+        and first.0.is_ratio(result.coarse)
+        and any correct(_, _, next, _) returned second {
+          next == first.0 and second.0.is_ratio(result.fine)
+        }
+    }
+  }
+
   start = first_guess(quantity, order, index)
   rough = approach(quantity, order, start, rough_bits(digits, guard_bits))
   plans = Plans.new(rough.ratio(), :ratio, digits, guard_bits)
