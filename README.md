@@ -1,5 +1,5 @@
 # bessel
-A Stet package for whole runs of Bessel functions of the first kind, Jₙ(x), their slopes, the zeros of both, and every mode of a round pipe in a band, to any number of decimal places. It uses Miller's backward recurrence in multiword fixed point.
+A Stet package for whole runs of Bessel functions of the first kind, Jₙ(x), their slopes, the zeros of both, every mode of a round pipe in a band, and each mode's shape, to any number of decimal places. It uses Miller's backward recurrence in multiword fixed point.
 
 Add it with `stet add DIR local/bessel`, where DIR is this folder, and then:
 
@@ -20,7 +20,7 @@ fn main() {
 }
 ```
 
-demo/main.stet lists the sound modes of a rigid round pipe up to 6000 Hz. Build it with `stet build demo/main.stet -o tmp/demo`.
+demo/main.stet lists the sound modes of a rigid round pipe up to 6000 Hz, with their pressures from the center to the wall. Build it with `stet build demo/main.stet -o tmp/demo`.
 
 | Call | What it returns |
 |-|-|
@@ -29,6 +29,7 @@ demo/main.stet lists the sound modes of a rigid round pipe up to 6000 Hz. Build 
 | `zeros(order, count, digits, first = 1)` | `count` positive zeros of that order, from the `first`th up |
 | `slope_zeros(order, count, digits, first = 1)` | The same of that order's slope. Zero itself isn't counted, so order 0's first is 3.8317 |
 | `modes(wall, upper, digits, lower = 0)` | Every `Mode` of every order whose zero is between the bounds, in rising order |
+| `shape(mode, wall, positions, digits)` | That mode's height at each position, from 0 at the center to 1 at the wall |
 
 - **An `Argument`** is an exact fraction, and may be negative. Make one with `parse`, `from_int`, `from_float`, `from_ratio` or `from_fixed`, which fail with `InvalidArgument` if they can't take it.
 - **A result** is a `Fixed`, rounded to the nearest of `digits` *decimal places*. It prints in full, has `to_float()`, and holds its digits as the big integer `units`.
@@ -60,6 +61,25 @@ fn main() {
 - **The true zero decides** whether a mode is in the band, and where it comes in the list. So a zero may print as just outside the band, or the same as its neighbor, and other digits give the same modes in the same places.
 - **The bounds** are `Argument`s, and aren't mirrored. A negative lower bound acts as 0. If the upper bound is 0 or less, or isn't above the lower one, the list is empty.
 
+## A mode's shape
+A mode's height at a position is Jₙ(zero × position), where n is its order. It isn't scaled.
+
+```stet
+import local/bessel { Argument }
+
+fn main() {
+  mode = bessel.modes(:rigid, Argument.from_int(2), digits: 4)[0]  // (1, 1)
+  positions = ["0", "0.5", "1"].map(text => Argument.parse(text))
+  for height in bessel.shape(mode, :rigid, positions, digits: 6) {
+    Console.print("{height}")  // 0.000000, 0.413226 and 0.581865
+  }
+}
+```
+
+- **The wall** has to be that of the band that listed the mode. A `Mode` doesn't record it, so the other wall gives another mode's shape.
+- **The positions** are `Argument`s, and are fractions of the radius. They may come in any order, and may repeat. If one is below 0 or above 1, the call fails with `InvalidPosition`, whose `index` is that of the first such position.
+- **The true zero is used,** and not the rounded one in the `Mode`. So you can ask for more digits than the band had.
+
 ## When it doesn't settle
 Each number is worked out by two runs, with different starting orders and precisions, and is returned only if both round to the same digits. A run won't round a number that's too near halfway between two last digits. If the runs don't agree, the call tries again with more precision, and after `attempts` tries it fails with `NotSettled`. Each call takes `attempts` last, and the default is 8.
 
@@ -67,10 +87,14 @@ It takes an extreme case to use those up. J₁(10⁻⁷⁰⁰) to 700 places is 
 
 `modes` also fails if the attempts run out before it knows which side of a bound a zero is on, or which of two zeros is the lower. Each of those questions has the full number of attempts. One attempt can usually tell apart numbers that differ by about 10⁻¹⁰, and each further one squares that, so the default settles a bound that matches a zero to 1,200 places.
 
+`shape` gives each height the full number of attempts, and fails as a whole if one of them doesn't settle.
+
 ## Speed and memory
 The recurrence starts above x, so its time grows in step with x, whichever orders you ask for. At a billion, a call takes about 45 s. A zero's time grows with its distance above the order, so ten times as many zeros take up to a hundred times as long, and the first 30,000 of J₀ take about a minute.
 
 A band up to x has about x² / 8 modes, and each takes time in step with x, so twice the bound takes up to eight times as long. Up to 2,000, that's half a million modes, 35 s and 45 MB. A narrow band only pays for its own modes, about x / 4 for each unit of width, and for counting the zeros below its two bounds. The counting takes time in step with x, and is a few minutes at a billion even if the band is empty. With only a few digits, a band takes about twice as long, as its zeros are found once to sort them and again to round them.
+
+A shape finds its zero once, unless a height needs another attempt, so ask for all its positions in one call. Each height then costs about as much as one value at a long argument. A thousand heights of a mode near 200 take about 10 ms to 10 digits, and one height of a mode near a billion takes a minute or two.
 
 At many digits, an argument of up to 19 significant digits is much faster than a long one. These times are from bench/main.stet on one core of a Xeon.
 
@@ -88,7 +112,7 @@ At many digits, an argument of up to 19 significant digits is much faster than a
 | Its one mode from 2,000 to 2,000.008 | 12 | 0.3 ms |
 | Its 8 modes from 1,000,000 to 1,000,000.00004 | 12 | 0.4 s |
 
-Beyond the output, each run keeps about a dozen numbers, wherever it starts. A band has four runs going at once, and sorts its list in place.
+Beyond the output, each run keeps about a dozen numbers, wherever it starts. A band has four runs going at once, and sorts its list in place. A shape also keeps two estimates of its zero for each attempt that it has needed.
 
 ## What's proved, checked and tested
 In short, the arithmetic and the comparison of two runs are proved. That the digits are those of the true Bessel function, and that a band's counts of zeros are the true ones, is only tested. The proofs assume the claims of Stet's `big` library.
@@ -105,12 +129,19 @@ In short, the arithmetic and the comparison of two runs are proved. That the dig
 - Otherwise, for each order up to the upper bound, it lists just the numbers above that order's count at the lower bound and up to its count at the upper one, once each. It lists no higher order.
 - It fails only after the counts, one zero or the order of one pair has had all the caller's attempts.
 
+**Proved of `shape`:**
+- Every call ends. One that succeeds gives one height for each position, in the same order, each with the requested number of places.
+- It fails with `InvalidPosition` just when a position is below 0 or above 1.
+- At the center, a mode of order 0 is exactly one, and every other is exactly zero.
+- It fails with `NotSettled` only after one height away from the center has had all the caller's attempts.
+
 **Checked on every call,** and it's proved that the check can't be skipped:
 - Away from zero, each value or slope is what two runs rounded to, at its own order and at exactly the size of your argument. One run started from a higher order and had more words than the other. A run gives zero for an order above the one that it started from, so above both starts, their agreeing checks nothing.
 - At a negative argument, just the odd values and the even slopes then change sign.
 - Each zero, of a value or a slope, alone or in a band, is what two corrections rounded to, in the search for the zero of its own number. Their sweeps stopped at its order, and differ in the same two ways.
 - Each order's count at a bound is what two runs gave, which differ in those two ways too. They ran at exactly your bound, or at 1 if it's less. In each, the value or slope at that order was far enough from zero for the run's guard bits. A run counts no zeros for an order above the one that it started from.
 - Each mode's zero was found to be less than the next one's, with both rounded to the same number of places.
+- Away from the center, each height is what two runs rounded to at the mode's order, which differ in the same two ways, and give zero above their starts as for values. Each ran at exactly your position times its own estimate of the zero. Those estimates are two corrections in a row, in the search for the zero of the mode's wall, order and number, at the same attempt.
 
 **Proved of the parts that both runs share:**
 - Sums and differences that fit their words are exact, and so are conversions to and from big integers. Division by a word rounds down. A product is never too high, and is too low by at most two units of its lowest word for each word after the point.
@@ -124,6 +155,7 @@ In short, the arithmetic and the comparison of two runs are proved. That the dig
 
 **Only tested:**
 - That the digits are the true ones. No proof says that a run starts high enough, that the normalizing total has every even order in it, that the steps' errors add up to less than the guard bits, or that Newton's correction is right. So results are compared with a plain power series, with published tables, and with mpmath at up to 10,000 digits and arguments of up to ten million. A run's error is also measured against a finer run. For values and slopes, that includes the orders that it gives as zero.
+- That a height's estimates of its zero are close enough, and so that a soft wall's height at 1 is zero. The error of a run and its estimate together is measured against a finer pair, and heights are compared with the power series, and with mpmath at up to 3,000 digits. Which index a refusal gives is only tested too.
 - That ordinary calls do settle, and that more attempts settle a number that's near a tie, a zero that's near a bound, or two zeros that are near each other.
 - That no zero is skipped or repeated. Both runs start from one guess, so tests count the zeros below a result in two other ways. A slope's zeros are checked to lie between the right zeros of the value.
 - That a band's counts are the true ones, and so that two bands that meet give the list of the whole. No proof covers the adding up of a sweep's changes of sign, Sturm's theorem that they count its zeros, or that no mode is below 1 or below its order. Bands are compared with asking for each order's zeros and sorting them by hand, and bounds are tried just either side of a zero.
