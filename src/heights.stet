@@ -159,19 +159,41 @@ pub fn settled_height(
   }
 
   claim if fails {
-    compare_runs.calls.size == attempts and every compare_runs returned units { units is none }
+    attempt.calls.size == attempts and every attempt returned units { units is none }
   }
 
   settling.settle(attempts, guard_bits => {
     invariant are_estimates(zeros, mode, quantity, digits)
 
-    zero = zeros.get_or_insert_by(guard_bits, () => {
-      roots.estimates(quantity, mode.order, mode.number, digits, guard_bits)
-    })
-
-    plans = Plans.new(stretched(position, zero.coarse), :values, digits, guard_bits)
-    compare_runs(mode.order, zero, position, digits, plans)
+    attempt(mode, quantity, position, digits, guard_bits, edit zeros)
   })
+}
+
+// Makes one attempt at a height, and finds the zero for it if no earlier position has.
+fn attempt(
+  mode: Mode,
+  quantity: Quantity,
+  position: Argument,
+  digits: Digits,
+  guard_bits: GuardBits,
+  edit zeros: Map<GuardBits, Estimates>,
+) -> Integer? {
+  require position.numerator.sign() > 0
+  proved require are_estimates(zeros, mode, quantity, digits)
+  claim are_estimates(zeros, mode, quantity, digits)
+  claim if result is some(units) {
+    is_found_height(mode, quantity, position, digits, units.value())
+  }
+
+  claim if result is none { last compare_runs returned none }
+
+  zero = zeros.get_or_insert_by(guard_bits, () => {
+    roots.estimates(quantity, mode.order, mode.number, digits, guard_bits)
+  })
+
+  prove zero == roots.estimates(quantity, mode.order, mode.number, digits, guard_bits)
+  plans = Plans.new(stretched(position, zero.coarse), :values, digits, guard_bits)
+  compare_runs(mode.order, zero, position, digits, plans)
 }
 
 fn is_outside(position: Argument) -> Bool {
