@@ -163,6 +163,7 @@ pub fn settled_height(
   }
 
   settling.settle(attempts, guard_bits => {
+    // An attempt that doesn't settle still leaves its estimates fit for the next position.
     invariant are_estimates(zeros, mode, quantity, digits)
 
     attempt(mode, quantity, position, digits, guard_bits, edit zeros)
