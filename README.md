@@ -33,7 +33,7 @@ demo/main.stet lists the sound modes of a rigid round pipe up to 6000 Hz, with t
 
 - **An `Argument`** is an exact fraction, and may be negative. Make one with `parse`, `from_int`, `from_float`, `from_ratio` or `from_fixed`, which fail with `InvalidArgument` if they can't take it.
 - **A result** is a `Fixed`, rounded to the nearest of `digits` *decimal places*. It prints in full, has `to_float()`, and holds its digits as the big integer `units`.
-- **Limits.** Arguments, orders, counts and digits go up to 2⁴⁰, but time and memory run out well before that. A call that runs out of memory ends the program, and doesn't fail with `NotSettled`.
+- **Limits.** Arguments, orders, counts and digits go up to 2⁴⁰, but time and memory run out well before that. Attempts go from 1 to 32, and a zero's number starts at 1. An `Argument` beyond its limit is refused, but any other number outside its limits panics. A call that runs out of memory ends the program, and doesn't fail with `NotSettled`.
 
 ## The modes of a pipe
 A mode travels above its cut-on frequency. In a pipe of radius a, where sound has the speed c, the frequency f is the bound x = 2π f a / c, and a mode's zero gives its cut-on frequency the same way back.
@@ -115,61 +115,64 @@ At many digits, an argument of up to 19 significant digits is much faster than a
 Beyond the output, each run keeps about a dozen numbers, wherever it starts. A band has four runs going at once, and sorts its list in place. A shape also keeps two estimates of its zero for each attempt that it has needed.
 
 ## What's proved, checked and tested
-In short, the arithmetic and the comparison of two runs are proved. That the digits are those of the true Bessel function, and that a band's counts of zeros are the true ones, is only tested. The proofs assume the claims of Stet's `big` library.
+In short, it's proved that you only get an answer when two runs agree on it, and that each step's arithmetic is sound. That the answer is the true one is only tested, as both runs use one method and could share a mistake. The proofs assume the claims of Stet's `big` library.
+
+A *run* is one working-out of an answer. It goes down the orders by the recurrence, and holds its numbers in 64-bit *words*, with some *guard bits* beyond your last digit. *Two runs* always means that one started from a higher order and had more words than the other.
+
+**Proved of all six calls:**
+- Every call ends, and each number has the places that you asked for.
+- A call fails with `NotSettled` only after it has used all your attempts on one thing: its values or slopes, one zero, one height, which modes are in a band, or which of two modes comes first.
+- No index, sum or conversion in the package's own code can fail. A call can still run out of memory, or reach one of the five panics below. And an order, a `first`, a count, or a number of digits or attempts that's outside its limits panics in your own code.
 
 **Proved of `values`, `slopes`, `zeros` and `slope_zeros`:**
-- Every call ends. One that succeeds gives as many numbers as were asked for, each with the requested number of places.
+- You get as many numbers as you asked for.
 - At zero, `values` and `slopes` never fail. Order zero is exactly one and every higher order is exactly zero. Order one's slope is a half (0 with no decimal places), and the others are zero.
-- A call fails only after `attempts` comparisons have each found no agreed answer. For `zeros` and `slope_zeros`, that's on one zero.
-- No index, sum or conversion in the package can fail. That leaves the five panics below.
 
 **Proved of `modes`:**
-- Every call ends, and each zero has the requested number of places.
 - If the upper bound is 0 or less, or isn't above the lower one, it gives an empty list, and never fails.
-- Otherwise, for each order up to the upper bound, it lists just the numbers above that order's count at the lower bound and up to its count at the upper one, once each. It lists no higher order.
-- It fails only after the counts, one zero or the order of one pair has had all the caller's attempts.
+- Otherwise it counts each order's zeros below both bounds, and lists just the modes that those counts put between them, once each. If it counts 2 below the lower bound and 5 below the upper, it lists that order's numbers 3, 4 and 5. It lists no order above the upper bound.
 
 **Proved of `shape`:**
-- Every call ends. One that succeeds gives one height for each position, in the same order, each with the requested number of places.
+- You get one height for each position, in the same order, or you get none.
 - It fails with `InvalidPosition` just when a position is below 0 or above 1.
-- At the center, a mode of order 0 is exactly one, and every other is exactly zero.
-- It fails with `NotSettled` only after one height away from the center has had all the caller's attempts.
-
-**Checked on every call,** and it's proved that the check can't be skipped:
-- Away from zero, each value or slope is what two runs rounded to, at its own order and at exactly the size of your argument. One run started from a higher order and had more words than the other. A run gives zero for an order above the one that it started from, so above both starts, their agreeing checks nothing.
-- At a negative argument, just the odd values and the even slopes then change sign.
-- Each zero, of a value or a slope, alone or in a band, is what two corrections rounded to, in the search for the zero of its own number. Their sweeps stopped at its order, and differ in the same two ways.
-- Each order's count at a bound is what two runs gave, which differ in those two ways too. They ran at exactly your bound, or at 1 if it's less. In each, the value or slope at that order was far enough from zero for the run's guard bits. A run counts no zeros for an order above the one that it started from.
-- Each mode's zero was found to be less than the next one's, with both rounded to the same number of places.
-- Away from the center, each height is what two runs rounded to at the mode's order, which differ in the same two ways, and give zero above their starts as for values. Each ran at exactly your position times its own estimate of the zero. Those estimates are two corrections in a row, in the search for the zero of the mode's wall, order and number, at the same attempt.
-
-**Proved of the parts that both runs share:**
-- Sums and differences that fit their words are exact, and so are conversions to and from big integers. Division by a word rounds down. A product is never too high, and is too low by at most two units of its lowest word for each word after the point.
-- A sweep has its plan's starting order and precision. Each step follows the recurrence at the sweep's argument, to within the error that `Sweep.follows` gives, and never overflows.
-- Rescaling drops the same words from all three values, rounds them down, and counts what it dropped. A step drops no more than it has to.
-- Each step adds an even order's value to the normalizing sum without overflow, and rescales the sum with the values. The normalizing factor is 10^digits over the total, or half of that for slopes.
-- Rounding gives the nearest last digit, with the run's guard bits to spare. It holds back only when a number is that near a tie.
-- A sweep's three values never take more room than they began with. The usual step allocates nothing. The product that does allocate is only used when 2k / x has 128 words or more after the point, which takes about 2,400 digits and a long argument or a zero.
+- At the center, a mode of order 0 is exactly one, and every other is exactly zero. That height always settles.
 
 **Proved of arguments:** `from_ratio`, `from_int` and `from_fixed` take their number exactly, and refuse it only if it's beyond ±2⁴⁰ or its denominator is zero.
 
+**Checked on every call,** and it's proved that the check can't be skipped:
+- Away from zero, two runs agree on each value or slope, at its own order and at exactly your argument without its sign. For a negative argument, just the odd orders' values and the even orders' slopes then change sign.
+- Two runs agree on each zero, alone or in a band. Both improve on one guess, which is made from the zero's order and number.
+- Two runs agree on how many zeros each order has below each bound of a band. They ran at exactly your bound, or at 1 if it's less, and neither found that order's value or slope too near zero to be sure of its sign.
+- In a band, each mode's zero was found to be less than the next one's, with both rounded to the same number of places.
+- Away from the center, two runs agree on each height, at the mode's order. Each ran at exactly your position times its own estimate of the zero. Both estimates improve on the guess for the wall that you gave and the mode's order and number.
+
+These checks have one gap. A run takes any order above the one that it started from to be zero, with no zeros to count. So for an order above both starts, their agreeing checks nothing.
+
+**Proved of the arithmetic that both runs share:**
+- Sums and differences that fit their words are exact, and so are conversions to and from big integers. Division by a word rounds down. A product is never too high, and is too low by at most two units of its lowest word for each word after the point.
+- Each step follows the recurrence at the run's argument, to within the error that `Sweep.follows` gives, and never overflows. The starting order and precision never change on the way down.
+- When the three working values grow too large, a step drops the same low words from each, rounding down, and counts what it dropped. It drops no more than it has to.
+- While the normalizing sum is added up, each step adds an even order's value without overflow, and rescales the sum with the values. The values are then multiplied by 10^digits over the total, or half of that for slopes.
+- A run's number is rounded to its nearest last digit. It's held back only when it's too near halfway for the guard bits to tell.
+- The three working values never take more room than they began with, and the usual step allocates nothing. The other kind of step is only used from 128 words after the point, which is about 2,400 digits.
+
 **Only tested:**
-- That the digits are the true ones. No proof says that a run starts high enough, that the normalizing total has every even order in it, that the steps' errors add up to less than the guard bits, or that Newton's correction is right. So results are compared with a plain power series, with published tables, and with mpmath at up to 10,000 digits and arguments of up to ten million. A run's error is also measured against a finer run. For values and slopes, that includes the orders that it gives as zero.
-- That a height's estimates of its zero are close enough, and so that a soft wall's height at 1 is zero. The error of a run and its estimate together is measured against a finer pair, and heights are compared with the power series, and with mpmath at up to 3,000 digits. Which index a refusal gives is only tested too.
-- That ordinary calls do settle, and that more attempts settle a number that's near a tie, a zero that's near a bound, or two zeros that are near each other.
-- That no zero is skipped or repeated. Both runs start from one guess, so tests count the zeros below a result in two other ways. A slope's zeros are checked to lie between the right zeros of the value.
-- That a band's counts are the true ones, and so that two bands that meet give the list of the whole. No proof covers the adding up of a sweep's changes of sign, Sturm's theorem that they count its zeros, or that no mode is below 1 or below its order. Bands are compared with asking for each order's zeros and sorting them by hand, and bounds are tried just either side of a zero.
-- That `parse` and `from_float` read their number exactly, that an argument is in lowest terms, and that results are printed exactly.
-- That a whole call keeps only a few working values. Calls of 100,000 steps, and a narrow band at 100,000, run under a memory limit of 64 KB.
+- **That the digits are the true ones.** No proof says that a run starts high enough, that the normalizing sum has every even order in it, that the steps' errors add up to less than the guard bits, or that Newton's method gets close enough to a zero. So results are compared with a plain power series, with published tables, and with mpmath at up to 10,000 digits (3,000 for zeros and heights) and arguments of up to ten million. A run's error is also measured against a finer run, even at the orders that it takes to be zero.
+- **That a zero is the one whose number you asked for,** so that none is skipped or repeated, and a shape is that of the right mode. A wrong guess would lead both runs to the same wrong zero. So tests count the zeros below a result in two other ways, and check that a slope's zeros lie between the right zeros of the value.
+- **That a soft wall's height at 1 is zero.**
+- **That a band's counts are the true ones,** so that no mode is missing or extra, and two bands that meet give the list of the whole. No proof covers how a run counts changes of sign, Sturm's theorem that they count the zeros, or that no mode is below 1 or below its order. Bands are compared with asking for each order's zeros and sorting them by hand, and bounds are tried just either side of a zero.
+- **That ordinary calls do settle,** and that more attempts settle a number that's near a tie, a zero that's near a bound, or two zeros that are near each other.
+- **That `parse` and `from_float` read their number exactly,** that an argument is in lowest terms, that results are printed exactly, and that `InvalidPosition` has the right index.
+- **That a whole call keeps only a few working values.** Calls of 100,000 steps, and a narrow band at 100,000, run under a memory limit of 64 KB.
 
 **The five panics** check, as the call runs, what has no proof. No input is known to reach one.
 
 | Where | What it assumes |
 |-|-|
 | `plan.negligible_order` | The starting order, which is worked out in floats, is finite and at most about 2⁴⁸ |
-| `roots.went_astray` | Each estimate of a zero is finite and positive, and its sweep starts above the order |
+| `roots.went_astray` | Each estimate of a zero is finite and positive, and its run starts above the order |
 | `band.members` | A count of zeros is never negative, or more than 2⁴⁰ |
 | `Run.new` | The normalizing total isn't zero |
-| `sweep.raised` | A sweep isn't rescaled by more than 2⁶⁰ words in all |
+| `sweep.raised` | A run isn't rescaled by more than 2⁶⁰ words in all |
 
 The lemmas are in src/proofs/. `stet prove --list-claims` lists the claims.
