@@ -39,6 +39,18 @@ test "a high order is nearly flat around the center" {
     == "0.0000000473 0.1985545195 -0.0522072773 0.0569144106"
 }
 
+test "a rigid wall's mode is refused with the soft wall" {
+  (mode, across) = (listed(:rigid, 1, 1, 2, digits: 4), positions("0 0.5 1"))
+  expect printed(bessel.shape(mode, :rigid, across, 6)) == "0.000000 0.413226 0.581865"
+  expect bessel.shape(mode, :soft, across, 6) fails _
+}
+
+test "a soft wall's mode is refused with the rigid wall" {
+  (mode, across) = (listed(:soft, 0, 1, 3, digits: 4), positions("0 0.5 1"))
+  expect printed(bessel.shape(mode, :soft, across, 6)) == "1.000000 0.669930 0.000000"
+  expect bessel.shape(mode, :rigid, across, 6) fails _
+}
+
 test "no positions give no heights" {
   expect bessel.shape(listed(:soft, 0, 1), :soft, [], 10).is_empty()
 }
