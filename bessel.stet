@@ -14,7 +14,7 @@ import ./src/argument
 import ./src/band { has_counted_modes }
 import ./src/fixed { has_shape }
 import ./src/heights { is_found_height, is_in_pipe }
-import ./src/mode { has_found_zeros, was_found_rising }
+import ./src/mode { has_found_zeros, has_wall, was_found_rising }
 import ./src/orders { Request, gave_up_after, mirrored, two_runs_gave }
 import ./src/roots { is_found_zero }
 import ./src/run { Quantity }
@@ -33,8 +33,8 @@ pub type ZeroNumber = fixed.ZeroNumber
 pub type Mode = mode.Mode
 pub type InvalidPosition = heights.InvalidPosition
 
-// A soft wall's modes are the zeros of the values, and a rigid wall's are the zeros of the slopes.
-pub type Wall = soft | rigid
+// A `:soft` wall's modes are the zeros of the values, and a `:rigid` one's are those of the slopes.
+pub type Wall = mode.Wall
 
 // This many settle any number that isn't within about 10^-1200 of a last digit from a tie.
 pub const default_attempts = 8
@@ -169,6 +169,9 @@ pub fn modes(
     fails or has_counted_modes(result, quantity, lower, upper)
   }
 
+  // Each mode records the wall that it was listed for.
+  claim if succeeds { has_wall(result, wall) }
+
   // Each zero is what two different runs gave, in the search for its order and number.
   claim if succeeds { has_found_zeros(result, quantity, digits) }
 
@@ -184,8 +187,8 @@ pub fn modes(
   claim before mode.is_lower(_, _, _, allowed) { allowed == attempts }
 
   match wall {
-    :soft => band.modes(:value, lower, upper, digits, attempts)
-    :rigid => band.modes(:slope, lower, upper, digits, attempts)
+    :soft => band.modes(wall, :value, lower, upper, digits, attempts)
+    :rigid => band.modes(wall, :slope, lower, upper, digits, attempts)
   }
 }
 
@@ -199,7 +202,7 @@ pub fn shape(
   digits: Digits,
   attempts: Attempts = default_attempts,
 ) -> List<Fixed> fails InvalidPosition | NotSettled {
-  spec quantity = if wall is :rigid { Quantity.slope } else { Quantity.value }
+  spec quantity = if mode.wall is :rigid { Quantity.slope } else { Quantity.value }
   claim if succeeds { has_shape(result, positions.size, digits) }
   claim terminates
 
@@ -207,7 +210,7 @@ pub fn shape(
   claim (fails InvalidPosition(_)) == any position in positions { not is_in_pipe(position) }
 
   // At the center, order zero is exactly one and every higher order is exactly zero. Anywhere else,
-  // each height is what two different runs gave at its own position.
+  // each height is what two different runs gave at its own position, for the mode's own wall.
   claim if succeeds {
     every i, position in positions {
       if position.numerator.value() == 0 {

@@ -32,7 +32,13 @@ fn time_modes(lower: Str, upper: Str, digits: Size) {
 }
 
 fn time_shape(order: Size, number: Size, count: Size, digits: Size) {
-  mode = Mode { order, number, zero: bessel.slope_zeros(order, 1, 0, first: number)[0] }
+  mode = Mode {
+    order,
+    number,
+    zero: bessel.slope_zeros(order, 1, 0, first: number)[0],
+    wall: :rigid,
+  }
+
   positions = List.filled_by(count, i => Argument.parse("{F64(i + 1) / F64(count)}"))
   time(
     "shape of ({order}, {number}), {digits} digits",

@@ -5,7 +5,7 @@
 import big { Integer, Nat }
 import ./argument { Argument }
 import ./fixed { Digits, Fixed, Order, ZeroNumber }
-import ./mode { Mode, has_found_zeros, times_listed, was_found_rising }
+import ./mode { Mode, Wall, has_found_zeros, has_wall, times_listed, was_found_rising }
 import ./plan { Plans }
 import ./run { Quantity }
 import ./settling { Attempts, GuardBits, NotSettled }
@@ -76,7 +76,9 @@ pub spec fn gave_up_after(attempts: Int) -> Bool {
   members.calls.size == attempts and every members returned listed { listed is none }
 }
 
+// Returns the wall's modes, which are the zeros of `quantity`.
 pub fn modes(
+  wall: Wall,
   quantity: Quantity,
   lower: Argument,
   upper: Argument,
@@ -88,12 +90,14 @@ pub fn modes(
     has_counted_modes(result, quantity, lower, upper)
   }
 
+  claim if succeeds { has_wall(result, wall) }
   claim if succeeds { has_found_zeros(result, quantity, digits) }
   claim if succeeds { was_found_rising(result, quantity) }
 
   if upper.numerator.sign() <= 0 or not is_below(lower, upper) { return [] }
 
-  var found = settling.settle(attempts, guard_bits => members(quantity, lower, upper, guard_bits))
+  var found =
+    settling.settle(attempts, guard_bits => members(wall, quantity, lower, upper, guard_bits))
 
   // Modes near x are about 4 / x apart, so with this many digits only a few print alike.
   sorting_digits = max(digits, u64(highest_order(upper)).bit_width() / 3 + 2)
@@ -104,6 +108,7 @@ pub fn modes(
 // Returns the band's modes with their zeros left blank, if two runs agree on each order's count at
 // each bound.
 fn members(
+  wall: Wall,
   quantity: Quantity,
   lower: Argument,
   upper: Argument,
@@ -111,6 +116,7 @@ fn members(
 ) -> List<Mode>? {
   require not upper.numerator.negative
   claim if result is some(listed) { has_counted_modes(listed, quantity, lower, upper) }
+  claim if result is some(listed) { has_wall(listed, wall) }
 
   var at_lower = tallies_at(lower, quantity, guard_bits)
   var at_upper = tallies_at(upper, quantity, guard_bits)
@@ -119,7 +125,7 @@ fn members(
   for order in reverse 0..highest + 1 {
     invariant is_at(at_lower, lower, quantity) and at_lower.can_read(order - 1)
     invariant is_at(at_upper, upper, quantity) and at_upper.can_read(order - 1)
-    invariant every entry in found { order <= entry.order <= highest }
+    invariant every entry in found { order <= entry.order <= highest and entry.wall == wall }
     invariant every done in order..highest + 1 {
       has_counted_order(found, quantity, lower, upper, done)
     }
@@ -128,7 +134,7 @@ fn members(
     last = try at_upper.read(order)
     spec before = found
     for below in skipped..last {
-      invariant every entry in found { order <= entry.order <= highest }
+      invariant every entry in found { order <= entry.order <= highest and entry.wall == wall }
       invariant has_numbers(found, order, skipped, below)
       invariant every other: Int {
         other == order or every n: Int {
@@ -137,7 +143,8 @@ fn members(
       }
 
       number = ZeroNumber.of(below + 1) else panic("a zero's number is from 1 to the zero itself")
-      found.push(Mode { order, number, zero: Fixed { units: Integer.from_int(0), digits: 0 } })
+      zero = Fixed { units: Integer.from_int(0), digits: 0 }
+      found.push(Mode { order, number, zero, wall })
     }
   }
 

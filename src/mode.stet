@@ -7,8 +7,12 @@ import ./settling { Attempts, NotSettled }
 
 part proofs/mode
 
-// `number` counts from 1 among all of the order's positive zeros.
-pub data Mode { order: Order, number: ZeroNumber, zero: Fixed }
+// A soft wall's modes are the zeros of the values, and a rigid wall's are the zeros of the slopes.
+pub type Wall = soft | rigid
+
+// `number` counts from 1 among all of the order's positive zeros. The same order and number name
+// another mode at the other wall.
+pub data Mode { order: Order, number: ZeroNumber, zero: Fixed, wall: Wall }
 
 // Returns how many times a list has the mode of this order and number.
 pub spec fn times_listed(modes: [Mode], order: Int, number: Int) -> Int {
@@ -23,10 +27,15 @@ pub spec fn has_same_modes(a: [Mode], b: [Mode]) -> Bool {
   }
 }
 
-// Says whether each place has the same order and number in both lists, whatever its zero.
+pub spec fn has_wall(modes: [Mode], wall: Wall) -> Bool {
+  every mode in modes { mode.wall == wall }
+}
+
+// Says whether each place has the same mode in both lists, whatever its zero.
 spec fn has_same_places(a: [Mode], b: [Mode]) -> Bool {
-  a.size == b.size
-    and every i in 0..a.size { a[i].order == b[i].order and a[i].number == b[i].number }
+  a.size == b.size and every i in 0..a.size {
+    a[i].order == b[i].order and a[i].number == b[i].number and a[i].wall == b[i].wall
+  }
 }
 
 // Says whether each zero is what two runs gave, in the search for its order and number.
@@ -77,6 +86,10 @@ pub fn find_and_sort(
 ) fails NotSettled {
   require digits <= sorting_digits
   claim if succeeds { has_same_modes(modes, old modes) }
+  claim every wall: Wall {
+    if succeeds and has_wall(old modes, wall) { has_wall(modes, wall) }
+  }
+
   claim if succeeds { has_found_zeros(modes, quantity, digits) }
   claim if succeeds { was_found_rising(modes, quantity) }
 

@@ -2,7 +2,8 @@ import big { Integer }
 
 fn found(labels: [(Order, ZeroNumber)], quantity: Quantity, digits: Digits) -> List<Mode> {
   blank = Fixed { units: Integer.from_int(0), digits: 0 }
-  var modes = labels.map(((order, number)) => Mode { order, number, zero: blank })
+  wall = if quantity is :slope { Wall.rigid } else { Wall.soft }
+  var modes = labels.map(((order, number)) => Mode { order, number, zero: blank, wall })
   find_zeros(edit modes, quantity, digits, 8)
   modes
 }

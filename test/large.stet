@@ -11,7 +11,7 @@ fn number(text: Str) -> Int { text.to_int() else panic("cases.txt has a bad numb
 fn height(wall: Wall, name: Str, position: Str, digits: Size) -> List<Fixed> {
   [order, index] = name.split(',').map(number) else panic("cases.txt has a bad mode")
   zero = Fixed { units: Integer.from_int(0), digits: 0 }
-  mode = bessel.Mode { order, number: index, zero }
+  mode = bessel.Mode { order, number: index, zero, wall }
   bessel.shape(mode, wall, [Argument.parse(position)], digits)
 }
 
@@ -100,14 +100,15 @@ fn is_found_in_band(order: Size, index: Size) -> Bool {
     lower: Argument.from_fixed(Fixed { ..zero, units: lower }),
   )
 
-  modes.has(bessel.Mode { order, number: index, zero })
+  modes.has(bessel.Mode { order, number: index, zero, wall: :rigid })
     and modes.all(mode => lower.compare(mode.zero.units) <= 0 <= upper.compare(mode.zero.units))
 }
 
 // Between the center and the wall, a soft wall's mode crosses zero once for each lower mode of its
 // order.
 fn has_its_rings(order: Size, index: Size, steps: Size) -> Bool {
-  mode = bessel.Mode { order, number: index, zero: bessel.zeros(order, 1, 0, first: index)[0] }
+  zero = bessel.zeros(order, 1, 0, first: index)[0]
+  mode = bessel.Mode { order, number: index, zero, wall: :soft }
   positions = List.filled_by(steps + 1, step => {
     Argument.from_ratio(Integer.from_int(step), Integer.from_int(steps))
   })

@@ -14,7 +14,7 @@ fn Call.make(self, height: Size, digits: Size, fraction: Str = "") -> List<Fixed
     :zeros => bessel.zeros(0, 3, digits, first: height / 3)
     :slope_zeros => bessel.slope_zeros(0, 3, digits, first: height / 3)
     :shape => {
-      mode = Mode { order: 0, number: height / 3, zero: Call.zeros.make(height, 0)[0] }
+      mode = Mode { order: 0, number: height / 3, zero: Call.zeros.make(height, 0)[0], wall: :soft }
       positions = ["0.5", "0.9{fraction}", "1"].map(text => Argument.parse(text))
       bessel.shape(mode, :soft, positions, digits)
     }

@@ -86,8 +86,8 @@ test "a close pair takes another attempt to be placed, and the caller is told if
     == "(28442, 7113) 60164.619, (2767, 17788) 60164.619"
 }
 
-fn Wall.zero(self, order: Size, number: Size, digits: Size) -> Fixed {
-  match self {
+fn zero_of(wall: Wall, order: Size, number: Size, digits: Size) -> Fixed {
+  match wall {
     :soft => bessel.zeros(order, 1, digits, first: number)[0]
     :rigid => bessel.slope_zeros(order, 1, digits, first: number)[0]
   }
@@ -98,11 +98,11 @@ fn by_hand(wall: Wall, lower: F64, upper: F64, digits: Size) -> List<Mode> {
   var found = List<(F64, Mode)>()
   for order in 0..upper.to_int_clamped(0, 1_000) + 5 {
     for number in 1..1_000 {
-      zero = wall.zero(order, number, 30).to_float()
+      zero = zero_of(wall, order, number, 30).to_float()
       if zero > upper { break }
       if zero < lower { continue }
 
-      found.push((zero, Mode { order, number, zero: wall.zero(order, number, digits) }))
+      found.push((zero, Mode { order, number, zero: zero_of(wall, order, number, digits), wall }))
     }
   }
 
@@ -144,13 +144,13 @@ test "a bound that's a hair from a zero has it on just one side" (
   places: u8,
 ) {
   (number, digits) = (Int(skipped) + 1, Int(places) + 12)
-  zero = wall.zero(order, number, digits)
+  zero = zero_of(wall, order, number, digits)
   lower = "{Fixed { ..zero, units: zero.units.sub_int(1) }}"
   upper = "{Fixed { ..zero, units: zero.units.add_int(1) }}"
-  expected = Mode { order, number, zero: wall.zero(order, number, 1) }
+  expected = Mode { order, number, zero: zero_of(wall, order, number, 1), wall }
   expect band(wall, lower, upper, 1) == [expected]
 
-  finer = wall.zero(order, number, digits + 30)
+  finer = zero_of(wall, order, number, digits + 30)
   is_rounded_up = zero.units.mul(Integer.from_int(10).pow(30)).compare(finer.units) > 0
   expect band(wall, lower, "{zero}", 1).has(expected) == is_rounded_up
   expect band(wall, "{zero}", upper, 1).has(expected) != is_rounded_up

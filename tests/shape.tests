@@ -95,13 +95,13 @@ test "the digits that a mode was listed to don't change its heights" {
 }
 
 // Returns a mode as a band would list it, without listing the others.
-fn Wall.mode(self, order: Size, number: Size, digits: Size = 0) -> Mode {
-  zeros = match self {
+fn mode_of(wall: Wall, order: Size, number: Size, digits: Size = 0) -> Mode {
+  zeros = match wall {
     :soft => bessel.zeros(order, 1, digits, first: number)
     :rigid => bessel.slope_zeros(order, 1, digits, first: number)
   }
 
-  Mode { order, number, zero: zeros[0] }
+  Mode { order, number, zero: zeros[0], wall }
 }
 
 test "at a soft wall, every mode is zero to any digits, with no minus sign" (
@@ -109,7 +109,7 @@ test "at a soft wall, every mode is zero to any digits, with no minus sign" (
   skipped: u8,
   digits: u8,
 ) {
-  mode = Wall.soft.mode(order, Int(skipped) + 1)
+  mode = mode_of(:soft, order, Int(skipped) + 1)
   expect printed(bessel.shape(mode, :soft, positions("1"), digits, attempts: 1))
     == if digits == 0 { "0" } else { "0." + "0".repeat(digits) }
 }
@@ -123,8 +123,8 @@ test "a negative height that rounds to zero has no minus sign" {
 // Finding either of these zeros would take hours.
 test "the center, an empty list and a refusal take no time, however high the mode is" {
   (order, center) = each((0, "1.000"), (1, "0.000"))
-  mode = Mode { order, number: 1 << 38, zero: Fixed { units: Integer.from_int(0), digits: 0 } }
-  wall = each(Wall.all)
+  (wall, zero) = (each(Wall.all), Fixed { units: Integer.from_int(0), digits: 0 })
+  mode = Mode { order, number: 1 << 38, zero, wall }
   expect printed(bessel.shape(mode, wall, positions("0 -0.0"), 3)) == "{center} {center}"
   expect bessel.shape(mode, wall, [], 3).is_empty()
   expect bessel.shape(mode, wall, positions("0.5 2"), 3) fails InvalidPosition { index: 1 }
@@ -132,7 +132,7 @@ test "the center, an empty list and a refusal take no time, however high the mod
 
 // The plain version: the power series, at the position times a zero with digits to spare.
 fn by_series(wall: Wall, order: Size, number: Size, position: Argument, digits: Size) -> Fixed {
-  zero = wall.mode(order, number, digits + 60).zero
+  zero = mode_of(wall, order, number, digits + 60).zero
   top = zero.units.mul(position.numerator)
   bottom = Integer.from_int(10).pow(zero.digits).mul(position.denominator.to_integer())
   Fixed { units: series.value(order, top, bottom, digits), digits }
@@ -150,13 +150,13 @@ test "each height agrees with the power series" (
   digits: Places,
 ) {
   across = tops.map(top => ratio(top, 255))
-  expect bessel.shape(wall.mode(order, number), wall, across, digits)
+  expect bessel.shape(mode_of(wall, order, number), wall, across, digits)
     == across.map(position => by_series(wall, order, number, position, digits))
 }
 
 test "heights agree with the power series at awkward positions" {
   (wall, order, digits) = (each(Wall.all), each(0, 1, 9), each(0, 19, 250))
   across = positions("1e-9999 1e-240 1e-18 0.{"142857".repeat(60)} 0.{"9".repeat(200)} 1")
-  expect bessel.shape(wall.mode(order, 2), wall, across, digits)
+  expect bessel.shape(mode_of(wall, order, 2), wall, across, digits)
     == across.map(position => by_series(wall, order, 2, position, digits))
 }
