@@ -12,6 +12,7 @@ None.
 6. However high the recurrence starts, or my band lies, only a few working values are kept beyond my output.
 7. A band gives me every mode whose true zero lies in it, once, under its right order and number, in rising order of the true zeros, and no other. So two bands that meet give just the list of the whole, and the digits that I ask for change neither the modes nor their places.
 8. I get one height for each position, in the order that I gave them, or I get none.
+9. If I get a shape, it's the shape of the mode that my band listed. With the other wall, I'm refused, whatever the band's digits and my positions were.
 
 ## Other rules
 - Every result comes from the backward recurrence, even where an asymptotic formula would be faster.
@@ -22,8 +23,7 @@ None.
 - Bounds aren't mirrored. A negative lower bound acts as 0. If the upper bound is 0 or less, or isn't above the lower one, the list is empty, and no runs are made.
 - A narrow band high up doesn't cost as much as listing everything below it.
 - A shape is stretched to the mode's true zero, and not to the rounded one that the band listed. So the band's digits don't change it, and a soft wall's height at 1 is zero to any number of places.
-- A shape only reads its mode's order and number. So with the other wall, it's that wall's mode of the same order and number, and isn't refused.
-- Every position is checked before any height is worked out, so a call with a bad position is always refused, even if another wouldn't settle. The refusal gives the index of the first bad one.
+- The wall is checked first, and then every position, before any height is worked out, so a call with a bad position is always refused, even if another wouldn't settle. The refusal gives the index of the first bad one.
 - Each height has the full number of attempts. One that needs more of them doesn't slow down the others.
 - A count of 0 gives an empty list.
 - An order, a count, a number of digits or of attempts (1 to 32) that's outside its type's range is the caller's mistake, and panics.

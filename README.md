@@ -55,7 +55,7 @@ fn main() {
 ```
 
 - **The wall** is `:soft`, where the modes are the zeros of the values, or `:rigid`, where they're the zeros of the slopes.
-- **A `Mode`** has its `order`, its `number` among all of that order's positive zeros, and its `zero`, which is what `zeros` or `slope_zeros` gives for that order and number.
+- **A `Mode`** has its `order`, its `number` among all of that order's positive zeros, its `zero`, which is what `zeros` or `slope_zeros` gives for that order and number, and the `wall` that it was listed for. One that you build yourself needs all four.
 - **A rigid pipe's plane wave isn't listed.** It travels at every frequency, and its zero is 0. Some tables count it as order 0's first zero, so their numbers for order 0 are one higher than these.
 - **A mode above order 0 is listed once,** though it has two orientations.
 - **The true zero decides** whether a mode is in the band, and where it comes in the list. So a zero may print as just outside the band, or the same as its neighbor, and other digits give the same modes in the same places.
@@ -76,7 +76,7 @@ fn main() {
 }
 ```
 
-- **The wall** has to be that of the band that listed the mode. A `Mode` doesn't record it, so the other wall gives another mode's shape.
+- **The wall** has to be that of the band that listed the mode. With the other one, the call fails with `WrongWall`, whose `listed` is the mode's own wall. That holds even with no positions, or only the center, and it comes before a bad position.
 - **The positions** are `Argument`s, and are fractions of the radius. They may come in any order, and may repeat. If one is below 0 or above 1, the call fails with `InvalidPosition`, whose `index` is that of the first such position.
 - **The true zero is used,** and not the rounded one in the `Mode`. So you can ask for more digits than the band had.
 
@@ -131,10 +131,11 @@ A *run* is one working-out of an answer. It goes down the orders by the recurren
 **Proved of `modes`:**
 - If the upper bound is 0 or less, or isn't above the lower one, it gives an empty list, and never fails.
 - Otherwise it counts each order's zeros below both bounds, and lists just the modes that those counts put between them, once each. If it counts 2 below the lower bound and 5 below the upper, it lists that order's numbers 3, 4 and 5. It lists no order above the upper bound.
+- Each mode records the wall that you gave.
 
 **Proved of `shape`:**
 - You get one height for each position, in the same order, or you get none.
-- It fails with `InvalidPosition` just when a position is below 0 or above 1.
+- It fails with `WrongWall` just when your wall isn't the one that the mode records. With the right wall, it fails with `InvalidPosition` just when a position is below 0 or above 1.
 - At the center, a mode of order 0 is exactly one, and every other is exactly zero. That height always settles.
 
 **Proved of arguments:** `from_ratio`, `from_int` and `from_fixed` take their number exactly, and refuse it only if it's beyond ±2⁴⁰ or its denominator is zero.
@@ -144,7 +145,7 @@ A *run* is one working-out of an answer. It goes down the orders by the recurren
 - Two runs agree on each zero, alone or in a band. Both improve on one guess, which is made from the zero's order and number.
 - Two runs agree on how many zeros each order has below each bound of a band. They ran at exactly your bound, or at 1 if it's less, and neither found that order's value or slope too near zero to be sure of its sign.
 - In a band, each mode's zero was found to be less than the next one's, with both rounded to the same number of places.
-- Away from the center, two runs agree on each height, at the mode's order. Each ran at exactly your position times its own estimate of the zero. Both estimates improve on the guess for the wall that you gave and the mode's order and number.
+- Away from the center, two runs agree on each height, at the mode's order. Each ran at exactly your position times its own estimate of the zero. Both estimates improve on the guess for the mode's own wall, order and number.
 
 These checks have one gap. A run takes any order above the one that it started from to be zero, with no zeros to count. So for an order above both starts, their agreeing checks nothing.
 
@@ -162,7 +163,7 @@ These checks have one gap. A run takes any order above the one that it started f
 - **That a soft wall's height at 1 is zero.**
 - **That a band's counts are the true ones,** so that no mode is missing or extra, and two bands that meet give the list of the whole. No proof covers how a run counts changes of sign, Sturm's theorem that they count the zeros, or that no mode is below 1 or below its order. Bands are compared with asking for each order's zeros and sorting them by hand, and bounds are tried just either side of a zero.
 - **That ordinary calls do settle,** and that more attempts settle a number that's near a tie, a zero that's near a bound, or two zeros that are near each other.
-- **That `parse` and `from_float` read their number exactly,** that an argument is in lowest terms, that results are printed exactly, and that `InvalidPosition` has the right index.
+- **That `parse` and `from_float` read their number exactly,** that an argument is in lowest terms, that results are printed exactly, that `InvalidPosition` has the right index, and that `WrongWall` names the right wall.
 - **That a whole call keeps only a few working values.** Calls of 100,000 steps, and a narrow band at 100,000, run under a memory limit of 64 KB.
 
 **The five panics** check, as the call runs, what has no proof. No input is known to reach one.

@@ -31,6 +31,7 @@ pub type Order = fixed.Order
 pub type Count = fixed.Count
 pub type ZeroNumber = fixed.ZeroNumber
 pub type Mode = mode.Mode
+pub type WrongWall = mode.WrongWall
 pub type InvalidPosition = heights.InvalidPosition
 
 // A `:soft` wall's modes are the zeros of the values, and a `:rigid` one's are those of the slopes.
@@ -193,21 +194,23 @@ pub fn modes(
 }
 
 // Returns a mode's height at each position, rounded to `digits` decimal places. That's J_order at
-// the mode's true zero times the position, so the digits that its band had don't matter. `wall` is
-// that band's wall, and a position is a fraction of the radius, from 0 at the center to 1.
+// the mode's true zero times the position, so the digits that its band had don't matter. `wall` has
+// to be that band's wall, and a position is a fraction of the radius, from 0 at the center to 1.
 pub fn shape(
   mode: Mode,
   wall: Wall,
   positions: [Argument],
   digits: Digits,
   attempts: Attempts = default_attempts,
-) -> List<Fixed> fails InvalidPosition | NotSettled {
+) -> List<Fixed> fails WrongWall | InvalidPosition | NotSettled {
   spec quantity = if mode.wall is :rigid { Quantity.slope } else { Quantity.value }
   claim if succeeds { has_shape(result, positions.size, digits) }
   claim terminates
 
-  // It's refused just when a position is outside the pipe.
-  claim (fails InvalidPosition(_)) == any position in positions { not is_in_pipe(position) }
+  // It's refused just when the wall isn't the mode's, or else a position is outside the pipe.
+  claim (fails WrongWall(_)) == (wall != mode.wall)
+  claim (fails InvalidPosition(_))
+    == (wall == mode.wall and any position in positions { not is_in_pipe(position) })
 
   // At the center, order zero is exactly one and every higher order is exactly zero. Anywhere else,
   // each height is what two different runs gave at its own position, for the mode's own wall.
@@ -226,6 +229,8 @@ pub fn shape(
   claim before heights.settled_height(_, _, position, _, allowed, _) {
     position.numerator.value() > 0 and allowed == attempts
   }
+
+  if wall != mode.wall { fail WrongWall { listed: mode.wall } }
 
   match wall {
     :soft => heights.evaluate(mode, :value, positions, digits, attempts)

@@ -1,9 +1,9 @@
 // Times the package, from everyday sizes up to large ones.
-import bessel { Argument, InvalidPosition, Mode, NotSettled }
+import bessel { Argument, InvalidPosition, Mode, NotSettled, WrongWall }
 
 const min_time = 300ms
 
-fn time<T: Owned>(name: Str, work: fn() -> List<T> fails InvalidPosition | NotSettled) {
+fn time<T: Owned>(name: Str, work: fn() -> List<T> fails WrongWall | InvalidPosition | NotSettled) {
   start = Clock.monotonic()
   var calls = 0, numbers = 0
   while calls == 0 or Clock.monotonic() - start < min_time {

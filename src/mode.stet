@@ -14,6 +14,15 @@ pub type Wall = soft | rigid
 // another mode at the other wall.
 pub data Mode { order: Order, number: ZeroNumber, zero: Fixed, wall: Wall }
 
+// A shape was asked for with the other wall than the one that its mode was listed for.
+pub data WrongWall { listed: Wall }
+
+pub WrongWall is Shown {
+  fn text(self) -> Text {
+    "the wall is wrong, as the mode was listed for a {@listed.name} one"
+  }
+}
+
 // Returns how many times a list has the mode of this order and number.
 pub spec fn times_listed(modes: [Mode], order: Int, number: Int) -> Int {
   modes.count(mode => mode.order == order and mode.number == number)

@@ -1,4 +1,4 @@
-import bessel { Argument, Fixed, InvalidPosition, Mode, NotSettled, Wall }
+import bessel { Argument, Fixed, InvalidPosition, Mode, NotSettled, Wall, WrongWall }
 import big { Integer }
 import ./series
 
@@ -42,13 +42,34 @@ test "a high order is nearly flat around the center" {
 test "a rigid wall's mode is refused with the soft wall" {
   (mode, across) = (listed(:rigid, 1, 1, 2, digits: 4), positions("0 0.5 1"))
   expect printed(bessel.shape(mode, :rigid, across, 6)) == "0.000000 0.413226 0.581865"
-  expect bessel.shape(mode, :soft, across, 6) fails _
+  expect bessel.shape(mode, :soft, across, 6) fails WrongWall { listed: :rigid }
 }
 
 test "a soft wall's mode is refused with the rigid wall" {
   (mode, across) = (listed(:soft, 0, 1, 3, digits: 4), positions("0 0.5 1"))
   expect printed(bessel.shape(mode, :soft, across, 6)) == "1.000000 0.669930 0.000000"
-  expect bessel.shape(mode, :rigid, across, 6) fails _
+  expect bessel.shape(mode, :rigid, across, 6) fails WrongWall { listed: :soft }
+}
+
+expect "{WrongWall { listed: :rigid }}"
+  == "the wall is wrong, as the mode was listed for a rigid one"
+
+test "the wrong wall is refused whatever the positions are, and before a bad one" {
+  (mode, across) = (listed(:soft, 0, 1, 3, digits: 4), positions(each("", "0", "0.5 1.5")))
+  expect bessel.shape(mode, :rigid, across, 6) fails WrongWall { listed: :soft }
+  expect bessel.shape(mode, :soft, positions("0.5 1.5"), 6) fails InvalidPosition { index: 1 }
+}
+
+test "the wrong wall is refused even if the listed zero could be either wall's" {
+  (wall, other, order, number, height) =
+    each((Wall.rigid, Wall.soft, 1, 2, "-0.346126"), (Wall.soft, Wall.rigid, 2, 1, "0.000000"))
+
+  modes = bessel.modes(wall, Argument.parse("5.4"), 0, lower: Argument.from_int(5))
+  mode = modes.first_where(found => found.order == order and found.number == number)
+    else panic("the band has that mode")
+  expect "{mode.zero}" == "5"
+  expect bessel.shape(mode, other, positions("1"), 6) fails WrongWall { listed: wall }
+  expect printed(bessel.shape(mode, wall, positions("1"), 6)) == height
 }
 
 test "no positions give no heights" {
