@@ -82,3 +82,16 @@ test "a shape's positions share one search for its zero" {
   for_many = sim.bytes_allocated(() => { _ = bessel.shape(mode, :soft, many, 15) })
   expect for_many <= 75 * for_one
 }
+
+fn is_refused(wall: Wall, lower: Str, upper: Str) -> Bool {
+  _ = bessel.modes(wall, Argument.parse(upper), 3, Argument.parse(lower)) catch _ { return true }
+  false
+}
+
+// A list of a million modes takes about this much.
+const room_for_a_million = Limits { memory: 80_000_000 }
+
+test "a band that's far too wide is refused, and doesn't use up the caller's memory" {
+  (wall, upper) = each((Wall.rigid, "20000"), (Wall.soft, "1000000"))
+  expect tasks.isolated(room_for_a_million, () => is_refused(wall, "0", upper))
+}
