@@ -170,6 +170,8 @@ pub fn modes(
     fails or has_counted_modes(result, quantity, lower, upper)
   }
 
+  claim if succeeds { result.size <= 1_000_000 }
+
   // Each mode records the wall that it was listed for.
   claim if succeeds { has_wall(result, wall) }
 

@@ -12,6 +12,9 @@ import ./settling { Attempts, GuardBits, NotSettled }
 import ./sweep { Ratio }
 import ./tally { Tallies }
 
+// The most modes that a band may hold.
+const max_modes = 1_000_000
+
 // Says whether the upper bound is 0 or less, or isn't above the lower one.
 pub spec fn is_empty(lower: Argument, upper: Argument) -> Bool {
   upper.numerator.value() <= 0
@@ -90,7 +93,7 @@ pub fn modes(
     has_counted_modes(result, quantity, lower, upper)
   }
 
-  claim if succeeds { has_wall(result, wall) }
+  claim if succeeds { result.size <= max_modes and has_wall(result, wall) }
   claim if succeeds { has_found_zeros(result, quantity, digits) }
   claim if succeeds { was_found_rising(result, quantity) }
 
@@ -116,13 +119,15 @@ fn members(
 ) -> List<Mode>? {
   require not upper.numerator.negative
   claim if result is some(listed) { has_counted_modes(listed, quantity, lower, upper) }
-  claim if result is some(listed) { has_wall(listed, wall) }
+  claim if result is some(listed) { listed.size <= max_modes and has_wall(listed, wall) }
 
   var at_lower = tallies_at(lower, quantity, guard_bits)
   var at_upper = tallies_at(upper, quantity, guard_bits)
   var found = List<Mode>()
   highest = highest_order(upper)
   for order in reverse 0..highest + 1 {
+    // The list is never longer than the limit, even if the attempt doesn't go on to return it.
+    invariant found.size <= max_modes
     invariant is_at(at_lower, lower, quantity) and at_lower.can_read(order - 1)
     invariant is_at(at_upper, upper, quantity) and at_upper.can_read(order - 1)
     invariant every entry in found { order <= entry.order <= highest and entry.wall == wall }
