@@ -28,12 +28,12 @@ demo/main.stet lists the sound modes of a rigid round pipe up to 6000 Hz, with t
 | `slopes(x, count, digits, first = 0)` | Jₙ′(x) for the same orders |
 | `zeros(order, count, digits, first = 1)` | `count` positive zeros of that order, from the `first`th up |
 | `slope_zeros(order, count, digits, first = 1)` | The same of that order's slope. Zero itself isn't counted, so order 0's first is 3.8317 |
-| `modes(wall, upper, digits, lower = 0)` | Every `Mode` of every order whose zero is between the bounds, in rising order |
+| `modes(wall, upper, digits, lower = 0)` | Every `Mode` of every order whose zero is between the bounds, in rising order, if there are at most a million |
 | `shape(mode, wall, positions, digits)` | That mode's height at each position, from 0 at the center to 1 at the wall |
 
 - **An `Argument`** is an exact fraction, and may be negative. Make one with `parse`, `from_int`, `from_float`, `from_ratio` or `from_fixed`, which fail with `InvalidArgument` if they can't take it.
 - **A result** is a `Fixed`, rounded to the nearest of `digits` *decimal places*. It prints in full, has `to_float()`, and holds its digits as the big integer `units`.
-- **Limits.** Arguments, orders, counts and digits go up to 2⁴⁰, but time and memory run out well before that. Attempts go from 1 to 32, and a zero's number starts at 1. An `Argument` beyond its limit is refused, but any other number outside its limits panics. A call that runs out of memory ends the program, and doesn't fail with `NotSettled`.
+- **Limits.** Arguments, orders, counts and digits go up to 2⁴⁰, but time and memory run out well before that. Attempts go from 1 to 32, and a zero's number starts at 1. An `Argument` beyond its limit is refused, and so is a band of more than a million modes, but any other number outside its limits panics. A call that runs out of memory ends the program, and doesn't fail with `NotSettled`.
 
 ## The modes of a pipe
 A mode travels above its cut-on frequency. In a pipe of radius a, where sound has the speed c, the frequency f is the bound x = 2π f a / c, and a mode's zero gives its cut-on frequency the same way back.
@@ -60,6 +60,7 @@ fn main() {
 - **A mode above order 0 is listed once,** though it has two orientations.
 - **The true zero decides** whether a mode is in the band, and where it comes in the list. So a zero may print as just outside the band, or the same as its neighbor, and other digits give the same modes in the same places.
 - **The bounds** are `Argument`s, and aren't mirrored. A negative lower bound acts as 0. If the upper bound is 0 or less, or isn't above the lower one, the list is empty.
+- **A band may hold up to 1,000,000 modes,** however high it lies. From 0, that's a bound of about 2,826. With more, the call fails with `TooWide`, as it does if you give a frequency in hertz for the bound. That comes before any zero is worked out, and takes no more memory than a list of a million modes. If you want more, ask for bands that meet.
 
 ## A mode's shape
 A mode's height at a position is Jₙ(zero × position), where n is its order. It isn't scaled.
@@ -85,7 +86,7 @@ Each number is worked out by two runs, with different starting orders and precis
 
 It takes an extreme case to use those up. J₁(10⁻⁷⁰⁰) to 700 places is one, as its next digits are a 4 and about 1,400 nines. It settles with `attempts: 9`.
 
-`modes` also fails if the attempts run out before it knows which side of a bound a zero is on, or which of two zeros is the lower. Each of those questions has the full number of attempts. One attempt can usually tell apart numbers that differ by about 10⁻¹⁰, and each further one squares that, so the default settles a bound that matches a zero to 1,200 places.
+`modes` also fails if the attempts run out before it knows which side of a bound a zero is on, or which of two zeros is the lower. Each of those questions has the full number of attempts. One attempt can usually tell apart numbers that differ by about 10⁻¹⁰, and each further one squares that, so the default settles a bound that matches a zero to 1,200 places. If they run out before the modes are counted, even a band that's too wide fails with `NotSettled`.
 
 `shape` gives each height the full number of attempts, and fails as a whole if one of them doesn't settle.
 
@@ -132,6 +133,7 @@ A *run* is one working-out of an answer. It goes down the orders by the recurren
 - If the upper bound is 0 or less, or isn't above the lower one, it gives an empty list, and never fails.
 - Otherwise it counts each order's zeros below both bounds, and lists just the modes that those counts put between them, once each. If it counts 2 below the lower bound and 5 below the upper, it lists that order's numbers 3, 4 and 5. It lists no order above the upper bound.
 - Each mode records the wall that you gave.
+- The list never has more than a million modes.
 
 **Proved of `shape`:**
 - You get one height for each position, in the same order, or you get none.

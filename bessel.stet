@@ -31,6 +31,7 @@ pub type Order = fixed.Order
 pub type Count = fixed.Count
 pub type ZeroNumber = fixed.ZeroNumber
 pub type Mode = mode.Mode
+pub type TooWide = band.TooWide
 pub type WrongWall = mode.WrongWall
 pub type InvalidPosition = heights.InvalidPosition
 
@@ -151,14 +152,15 @@ pub fn slope_zeros(
 
 // Returns every mode of every order whose true zero is between `lower` and `upper`, in rising order
 // of the true zeros. Each zero is rounded to `digits` decimal places, so it may print as just
-// outside the band, or like its neighbor. Bounds aren't mirrored, so a negative one acts as 0.
+// outside the band, or like its neighbor. Bounds aren't mirrored, so a negative one acts as 0. A
+// band that holds more than a million modes fails with TooWide.
 pub fn modes(
   wall: Wall,
   upper: Argument,
   digits: Digits,
   lower: Argument = Argument.zero(),
   attempts: Attempts = default_attempts,
-) -> List<Mode> fails NotSettled {
+) -> List<Mode> fails TooWide | NotSettled {
   spec quantity = if wall is :rigid { Quantity.slope } else { Quantity.value }
   claim terminates
 
@@ -181,8 +183,8 @@ pub fn modes(
   // To some count of digits, each zero was found to be less than the next.
   claim if succeeds { was_found_rising(result, quantity) }
 
-  // It only fails when the counts, a zero or a pair's order has used up the caller's attempts.
-  claim if fails {
+  // It only fails to settle when the counts, a zero or a pair's order has used up the attempts.
+  claim if fails NotSettled(_) {
     band.gave_up_after(attempts) or roots.zero failed _ or mode.is_lower failed _
   }
 

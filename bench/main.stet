@@ -1,9 +1,12 @@
 // Times the package, from everyday sizes up to large ones.
-import bessel { Argument, InvalidPosition, Mode, NotSettled, WrongWall }
+import bessel { Argument, InvalidPosition, Mode, NotSettled, TooWide, WrongWall }
 
 const min_time = 300ms
 
-fn time<T: Owned>(name: Str, work: fn() -> List<T> fails WrongWall | InvalidPosition | NotSettled) {
+fn time<T: Owned>(
+  name: Str,
+  work: fn() -> List<T> fails TooWide | WrongWall | InvalidPosition | NotSettled,
+) {
   start = Clock.monotonic()
   var calls = 0, numbers = 0
   while calls == 0 or Clock.monotonic() - start < min_time {

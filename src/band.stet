@@ -15,6 +15,14 @@ import ./tally { Tallies }
 // The most modes that a band may hold.
 const max_modes = 1_000_000
 
+pub data TooWide {}
+
+pub TooWide is Shown {
+  fn text(self) -> Text {
+    "the band holds more than {max_modes.with_commas()} modes, which is the limit"
+  }
+}
+
 // Says whether the upper bound is 0 or less, or isn't above the lower one.
 pub spec fn is_empty(lower: Argument, upper: Argument) -> Bool {
   upper.numerator.value() <= 0
@@ -87,7 +95,7 @@ pub fn modes(
   upper: Argument,
   digits: Digits,
   attempts: Attempts,
-) -> List<Mode> fails NotSettled {
+) -> List<Mode> fails TooWide | NotSettled {
   claim if is_empty(lower, upper) { succeeds and result.is_empty() }
   claim if succeeds and not is_empty(lower, upper) {
     has_counted_modes(result, quantity, lower, upper)
@@ -109,17 +117,19 @@ pub fn modes(
 }
 
 // Returns the band's modes with their zeros left blank, if two runs agree on each order's count at
-// each bound.
+// each bound. It stops at the first order whose modes would take the list past the limit.
 fn members(
   wall: Wall,
   quantity: Quantity,
   lower: Argument,
   upper: Argument,
   guard_bits: GuardBits,
-) -> List<Mode>? {
+) -> List<Mode>? fails TooWide {
   require not upper.numerator.negative
-  claim if result is some(listed) { has_counted_modes(listed, quantity, lower, upper) }
-  claim if result is some(listed) { listed.size <= max_modes and has_wall(listed, wall) }
+  claim if succeeds and result is some(listed) { has_counted_modes(listed, quantity, lower, upper) }
+  claim if succeeds and result is some(listed) {
+    listed.size <= max_modes and has_wall(listed, wall)
+  }
 
   var at_lower = tallies_at(lower, quantity, guard_bits)
   var at_upper = tallies_at(upper, quantity, guard_bits)
@@ -137,6 +147,8 @@ fn members(
 
     skipped = try at_lower.read(order)
     last = try at_upper.read(order)
+    if found.size + last - skipped > max_modes { fail TooWide {} }
+
     spec before = found
     for below in skipped..last {
       invariant every entry in found { order <= entry.order <= highest and entry.wall == wall }

@@ -1,5 +1,5 @@
 // However high the recurrence starts, a call keeps only a few working values beyond its output.
-import bessel { Argument, Fixed, Mode, Wall }
+import bessel { Argument, Fixed, Mode, TooWide, Wall }
 import sim
 import tasks { Limits, StopReport }
 
@@ -83,15 +83,9 @@ test "a shape's positions share one search for its zero" {
   expect for_many <= 75 * for_one
 }
 
-fn is_refused(wall: Wall, lower: Str, upper: Str) -> Bool {
-  _ = bessel.modes(wall, Argument.parse(upper), 3, Argument.parse(lower)) catch _ { return true }
-  false
-}
-
-// A list of a million modes takes about this much.
-const room_for_a_million = Limits { memory: 80_000_000 }
-
-test "a band that's far too wide is refused, and doesn't use up the caller's memory" {
-  (wall, upper) = each((Wall.rigid, "20000"), (Wall.soft, "1000000"))
-  expect tasks.isolated(room_for_a_million, () => is_refused(wall, "0", upper))
+test "a band that's far too wide is refused, in the room that a list of a million modes takes" {
+  (wall, upper) = (each(Wall.all), Argument.from_int(each(20_000, 1_000_000, 1 << 40)))
+  mode = narrow_band(wall, 100)[0]
+  room = Limits { memory: sim.bytes_allocated(() => { _ = List.filled(1_000_000, mode) }) }
+  expect tasks.isolated(room, () => bessel.modes(wall, upper, 3).size) fails TooWide {}
 }

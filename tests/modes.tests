@@ -1,4 +1,4 @@
-import bessel { Argument, Fixed, Mode, NotSettled, Wall }
+import bessel { Argument, Fixed, Mode, NotSettled, TooWide, Wall }
 import big { Integer }
 
 fn band(wall: Wall, lower: Str, upper: Str, digits: Size, attempts: Size = 8) -> List<Mode> {
@@ -54,6 +54,38 @@ test "a narrow band high up has just its own modes" {
   expect printed(band(:rigid, "2000", "2000.008", 12)) == "(1486, 80) 2000.006451328514"
   expect printed(band(:soft, "2000", "2000.008", 12))
     == "(815, 283) 2000.007079872925, (143, 567) 2000.007161406415"
+}
+
+test "a band that's far too wide is refused, and the caller can go on to ask for another" {
+  expect band(:rigid, "0", "20000", 3) fails TooWide {}
+  expect band(:soft, "0", "1000000", 3) fails TooWide {}
+
+  modes = band(:rigid, "0", "200", 10)
+  expect modes.size == 5_078
+  expect printed(modes.last_items(1)) == "(37, 47) 199.9835160499"
+}
+
+expect "{TooWide {}}" == "the band holds more than 1,000,000 modes, which is the limit"
+
+// These hold 1,000,159 and 1,000,150 modes, and then 1,000,001 each.
+test "a band that's only just too wide is refused" {
+  (wall, upper) = each(
+    (Wall.rigid, "2827"),
+    (Wall.soft, "2829"),
+    (Wall.rigid, "2826.775"),
+    (Wall.soft, "2828.782"),
+  )
+
+  expect band(wall, "0", upper, 3) fails TooWide {}
+}
+
+test "only the modes in a band count toward its limit, and not those below it" {
+  expect band(:soft, "2999", "3000", 6).size == 745
+  expect band(:soft, "1000000", "1000010", 3) fails TooWide {}
+
+  modes = band(:rigid, "1000000", "1000000.00004", 12)
+  expect modes.size == 8
+  expect printed(modes.first_items(1)) == "(795358, 28077) 1000000.000011903129"
 }
 
 test "a band that's backward, has no width or is below every mode is empty" {
