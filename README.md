@@ -131,9 +131,9 @@ A *run* is one working-out of an answer. It goes down the orders by the recurren
 
 **Proved of `modes`:**
 - If the upper bound is 0 or less, or isn't above the lower one, it gives an empty list, and never fails.
-- Otherwise it counts each order's zeros below both bounds, and lists just the modes that those counts put between them, once each. If it counts 2 below the lower bound and 5 below the upper, it lists that order's numbers 3, 4 and 5. It lists no order above the upper bound.
+- Otherwise it counts each order's zeros below both bounds, and unless it fails, lists just the modes that those counts put between them, once each. If it counts 2 below the lower bound and 5 below the upper, it lists that order's numbers 3, 4 and 5. It lists no order above the upper bound.
 - Each mode records the wall that you gave.
-- The list never has more than a million modes.
+- The list never has more than a million modes. The call fails with `TooWide` only when those counts put more than a million in the band, and then no zero has been looked for.
 
 **Proved of `shape`:**
 - You get one height for each position, in the same order, or you get none.
@@ -163,10 +163,11 @@ These checks have one gap. A run takes any order above the one that it started f
 - **That the digits are the true ones.** No proof says that a run starts high enough, that the normalizing sum has every even order in it, that the steps' errors add up to less than the guard bits, or that Newton's method gets close enough to a zero. So results are compared with a plain power series, with published tables, and with mpmath at up to 10,000 digits (3,000 for zeros and heights) and arguments of up to ten million. A run's error is also measured against a finer run, even at the orders that it takes to be zero.
 - **That a zero is the one whose number you asked for,** so that none is skipped or repeated, and a shape is that of the right mode. A wrong guess would lead both runs to the same wrong zero. So tests count the zeros below a result in two other ways, and check that a slope's zeros lie between the right zeros of the value.
 - **That a soft wall's height at 1 is zero.**
-- **That a band's counts are the true ones,** so that no mode is missing or extra, and two bands that meet give the list of the whole. No proof covers how a run counts changes of sign, Sturm's theorem that they count the zeros, or that no mode is below 1 or below its order. Bands are compared with asking for each order's zeros and sorting them by hand, and bounds are tried just either side of a zero.
+- **That a band's counts are the true ones,** so that no mode is missing or extra, the limit falls at exactly a million, and two bands that meet give the list of the whole. No proof covers how a run counts changes of sign, Sturm's theorem that they count the zeros, or that no mode is below 1 or below its order. Bands are compared with asking for each order's zeros and sorting them by hand, and bounds are tried just either side of a zero.
 - **That ordinary calls do settle,** and that more attempts settle a number that's near a tie, a zero that's near a bound, or two zeros that are near each other.
 - **That `parse` and `from_float` read their number exactly,** that an argument is in lowest terms, that results are printed exactly, that `InvalidPosition` has the right index, and that `WrongWall` names the right wall.
 - **That a whole call keeps only a few working values.** Calls of 100,000 steps, and a narrow band at 100,000, run under a memory limit of 64 KB.
+- **That a refusal as too wide takes no more memory than a list of a million modes.** Bands up to 2⁴⁰ are refused under that limit. slow/million.stet lists a band of exactly a million, and is run by hand.
 
 **The five panics** check, as the call runs, what has no proof. No input is known to reach one.
 

@@ -172,7 +172,12 @@ pub fn modes(
     fails or has_counted_modes(result, quantity, lower, upper)
   }
 
+  // It lists at most a million modes. It's only refused when counting this band has found more, and
+  // before any zero is looked for.
   claim if succeeds { result.size <= 1_000_000 }
+  claim if fails TooWide(_) {
+    band.members(wall, quantity, lower, upper) failed _ and roots.zero never called
+  }
 
   // Each mode records the wall that it was listed for.
   claim if succeeds { has_wall(result, wall) }

@@ -58,6 +58,23 @@ spec fn has_counted_order(
   }
 }
 
+// Says whether over a million modes were counted between the bounds, at one order and those above
+// it. `higher` lists the ones above, once each.
+spec fn counted_over_a_million(quantity: Quantity, lower: Argument, upper: Argument) -> Bool {
+  highest = upper.numerator.value() / upper.denominator.value()
+  last has_room(higher, more) returned false
+    and higher.size + more > 1_000_000
+    and last Tallies.read(at_upper, order) returned some(total)
+    and counts(at_upper, upper, quantity, order, total)
+    and (any Tallies.read(at_lower, _) returned some(skipped) {
+      counts(at_lower, lower, quantity, order, skipped) and more == total - skipped
+    })
+    and (every entry in higher { order < entry.order <= highest })
+    and every done in order + 1..highest + 1 {
+      has_counted_order(higher, quantity, lower, upper, done)
+    }
+}
+
 // Says whether both runs at this bound show this count at this order.
 spec fn counts(
   tallies: Tallies,
@@ -131,6 +148,8 @@ fn members(
     listed.size <= max_modes and has_wall(listed, wall)
   }
 
+  claim if fails { counted_over_a_million(quantity, lower, upper) }
+
   var at_lower = tallies_at(lower, quantity, guard_bits)
   var at_upper = tallies_at(upper, quantity, guard_bits)
   var found = List<Mode>()
@@ -147,7 +166,7 @@ fn members(
 
     skipped = try at_lower.read(order)
     last = try at_upper.read(order)
-    if found.size + last - skipped > max_modes { fail TooWide {} }
+    if not has_room(found, last - skipped) { fail TooWide {} }
 
     spec before = found
     for below in skipped..last {
@@ -167,6 +186,8 @@ fn members(
 
   found
 }
+
+fn has_room(found: [Mode], more: Int) -> Bool { more <= max_modes - found.size }
 
 // No mode is below 1, so a smaller bound is counted at 1. The recurrence divides by x, and at a
 // tiny one, order 0's slope would seem too near its zero at 0.
