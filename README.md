@@ -93,7 +93,7 @@ It takes an extreme case to use those up. J₁(10⁻⁷⁰⁰) to 700 places is 
 ## Speed and memory
 The recurrence starts above x, so its time grows in step with x, whichever orders you ask for. At a billion, a call takes about 45 s. A zero's time grows with its distance above the order, so ten times as many zeros take up to a hundred times as long, and the first 30,000 of J₀ take about a minute.
 
-A band up to x has about x² / 8 modes, and each takes time in step with x, so twice the bound takes up to eight times as long. Up to 2,000, that's half a million modes, 35 s and 45 MB. A narrow band only pays for its own modes, about x / 4 for each unit of width, and for counting the zeros below its two bounds. The counting takes time in step with x, and is a few minutes at a billion even if the band is empty. With only a few digits, a band takes about twice as long, as its zeros are found once to sort them and again to round them.
+A band up to x has about x² / 8 modes, and each takes time in step with x, so twice the bound takes up to eight times as long. Up to 2,000, that's half a million modes, 35 s and 50 MB. The largest band that's allowed takes about a minute and a half, and 100 MB, from 0. A narrow band only pays for its own modes, about x / 4 for each unit of width, and for counting the zeros below its two bounds. The counting takes time in step with x, and is a few minutes at a billion even if the band is empty. With only a few digits, a band takes about twice as long, as its zeros are found once to sort them and again to round them.
 
 A shape finds its zero once, unless a height needs another attempt, so ask for all its positions in one call. Each height then costs about as much as one value at a long argument. A thousand heights of a mode near 200 take about 10 ms to 10 digits, and one height of a mode near a billion takes a minute or two.
 
