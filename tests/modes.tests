@@ -79,6 +79,18 @@ test "a band that's only just too wide is refused" {
   expect band(wall, "0", upper, 3) fails TooWide {}
 }
 
+test "a band that's too wide is refused at once, however many digits are asked for" {
+  expect band(:soft, "-5", "20000", 100_000, attempts: 1) fails TooWide {}
+}
+
+test "a band that's too wide doesn't settle if the attempts run out before it's counted" {
+  upper = "{bessel.zeros(3_000, 1, 20)[0]}"
+  expect upper == "3026.83628170504223268137"
+  expect band(:soft, "0", upper, 3, attempts: 1) fails NotSettled { attempts: 1 }
+  expect band(:soft, "0", upper, 3, attempts: 2) fails NotSettled { attempts: 2 }
+  expect band(:soft, "0", upper, 3, attempts: 3) fails TooWide {}
+}
+
 test "only the modes in a band count toward its limit, and not those below it" {
   expect band(:soft, "2999", "3000", 6).size == 745
   expect band(:soft, "1000000", "1000010", 3) fails TooWide {}

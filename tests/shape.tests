@@ -72,6 +72,18 @@ test "the wrong wall is refused even if the listed zero could be either wall's" 
   expect printed(bessel.shape(mode, wall, positions("1"), 6)) == height
 }
 
+test "two walls' modes that share a zero each keep their own wall and shape" {
+  (wall, order, heights) = each(
+    (Wall.soft, 1, "0.000000 0.580725 0.000000"),
+    (Wall.rigid, 0, "1.000000 0.272609 -0.402759"),
+  )
+
+  modes = bessel.modes(wall, Argument.parse("3.9"), 6, lower: Argument.parse("3.8"))
+  zero = Fixed { units: Integer.from_int(3_831_706), digits: 6 }
+  expect modes == [Mode { order, number: 1, zero, wall }]
+  expect printed(bessel.shape(modes[0], wall, positions("0 0.5 1"), 6)) == heights
+}
+
 test "no positions give no heights" {
   expect bessel.shape(listed(:soft, 0, 1), :soft, [], 10).is_empty()
 }
@@ -107,6 +119,12 @@ test "a height near a tie takes more attempts, and the whole call is told if the
   expect bessel.shape(mode, :soft, across, 0, attempts: 3) fails NotSettled { attempts: 3 }
   expect printed(bessel.shape(mode, :soft, across, 0, attempts: 4)) == "1 0 1 1 0 0"
   expect printed(bessel.shape(mode, :soft, across, 0)) == "1 0 1 1 0 0"
+}
+
+test "the wrong wall is refused even at a position that wouldn't settle" {
+  (mode, across) = (listed(:soft, 0, 1, 3), positions(before_half))
+  expect bessel.shape(mode, :soft, across, 0, attempts: 1) fails NotSettled { attempts: 1 }
+  expect bessel.shape(mode, :rigid, across, 0, attempts: 1) fails WrongWall { listed: :soft }
 }
 
 test "the digits that a mode was listed to don't change its heights" {

@@ -16,6 +16,15 @@ test "the slope of order zero is minus the value of order one" (top: i16, digits
   expect bessel.slopes(x, 1, digits)[0].units == bessel.values(x, 2, digits)[1].units.neg()
 }
 
+test "at a negative argument, the even orders' slopes change sign" {
+  expect printed(bessel.slopes(Argument.parse("-2.5"), 3, 10, first: 3))
+    == "0.1861385892 -0.0985493830 0.0347786298"
+}
+
+test "the lowest exponent gives the slopes at zero" {
+  expect printed(bessel.slopes(Argument.parse("1e-9999"), 3, 3)) == "0.000 0.500 0.000"
+}
+
 test "at zero, only order one has a slope, which is a half" {
   zero = Argument.from_int(0)
   expect printed(bessel.slopes(zero, 3, 2)) == "0.00 0.50 0.00"

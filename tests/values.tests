@@ -20,6 +20,22 @@ test "the first orders at 1 and 10 are those of Abramowitz and Stegun's table 9.
     == "-0.2459357645 0.0434727462 0.2546303137"
 }
 
+test "at a negative argument, the odd orders change sign" {
+  expect printed(bessel.values(Argument.parse("-2.5"), 3, 10, first: 3))
+    == "-0.2166003910 0.0737818801 -0.0195016251"
+}
+
+test "the text 0.1 is a tenth, and the float isn't quite" {
+  expect printed(bessel.values(Argument.parse("0.1"), 1, 20, first: 1)) == "0.04993752603624199756"
+  expect printed(bessel.values(Argument.from_float(0.1), 1, 20, first: 1))
+    == "0.04993752603624200032"
+}
+
+test "the lowest exponent gives the values at zero, and a longer one is refused even on a zero" {
+  expect printed(bessel.values(Argument.parse("1e-9999"), 2, 3)) == "1.000 0.000"
+  expect Argument.parse("0e10000") fails :exponent_too_long
+}
+
 test "at zero, order zero is exactly one and the others are exactly zero" {
   zero = Argument.parse(each("0", "-0.0"))
   expect printed(bessel.values(zero, 3, 4)) == "1.0000 0.0000 0.0000"

@@ -85,6 +85,10 @@ test "the first zero of the highest order is right" {
   expect printed(bessel.zeros(1 << 40, 1, 0)) == "1099511646930"
 }
 
+test "that zero is too large to be an argument" {
+  expect Argument.from_fixed(bessel.zeros(1 << 40, 1, 0)[0]) fails :too_large
+}
+
 // By the same expansion, these first zeros are 2142853636.4999999998973… and
 // 15384837006.5000000002126…, which are both within 2^-32 of a tie.
 test "a zero near a tie takes another attempt, and the caller is told if they run out" {
