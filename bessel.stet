@@ -17,7 +17,6 @@ import ./src/heights { is_found_height, is_in_pipe }
 import ./src/mode { has_found_zeros, has_wall, was_found_rising }
 import ./src/orders { Request, gave_up_after, mirrored, two_runs_gave }
 import ./src/roots { is_found_zero }
-import ./src/run { Quantity }
 import ./src/settling
 
 pub type Argument = argument.Argument
@@ -161,7 +160,6 @@ pub fn modes(
   lower: Argument = Argument.zero(),
   attempts: Attempts = default_attempts,
 ) -> List<Mode> fails TooWide | NotSettled {
-  spec quantity = if wall is :rigid { Quantity.slope } else { Quantity.value }
   claim terminates
 
   // It has just the modes that two different runs counted between the bounds, and each of them
@@ -169,24 +167,24 @@ pub fn modes(
   claim if band.is_empty(lower, upper) {
     succeeds and result.is_empty()
   } else {
-    fails or has_counted_modes(result, quantity, lower, upper)
+    fails or has_counted_modes(result, wall, lower, upper)
   }
 
   // It lists at most a million modes. It's only refused when counting this band has found more, and
   // before any zero is looked for.
   claim if succeeds { result.size <= 1_000_000 }
   claim if fails TooWide(_) {
-    band.members(wall, quantity, lower, upper) failed _ and roots.zero never called
+    band.members(wall, lower, upper) failed _ and roots.zero never called
   }
 
   // Each mode records the wall that it was listed for.
   claim if succeeds { has_wall(result, wall) }
 
-  // Each zero is what two different runs gave, in the search for its order and number.
-  claim if succeeds { has_found_zeros(result, quantity, digits) }
+  // Each zero is what two different runs gave, in the search for its wall, order and number.
+  claim if succeeds { has_found_zeros(result, digits) }
 
   // To some count of digits, each zero was found to be less than the next.
-  claim if succeeds { was_found_rising(result, quantity) }
+  claim if succeeds { was_found_rising(result) }
 
   // It only fails to settle when the counts, a zero or a pair's order has used up the attempts.
   claim if fails NotSettled(_) {
@@ -194,12 +192,9 @@ pub fn modes(
   }
 
   claim before roots.zero(_, _, _, _, allowed) { allowed == attempts }
-  claim before mode.is_lower(_, _, _, allowed) { allowed == attempts }
+  claim before mode.is_lower(_, _, allowed) { allowed == attempts }
 
-  match wall {
-    :soft => band.modes(wall, :value, lower, upper, digits, attempts)
-    :rigid => band.modes(wall, :slope, lower, upper, digits, attempts)
-  }
+  band.modes(wall, lower, upper, digits, attempts)
 }
 
 // Returns a mode's height at each position, rounded to `digits` decimal places. That's J_order at
@@ -212,7 +207,6 @@ pub fn shape(
   digits: Digits,
   attempts: Attempts = default_attempts,
 ) -> List<Fixed> fails WrongWall | InvalidPosition | NotSettled {
-  spec quantity = if mode.wall is :rigid { Quantity.slope } else { Quantity.value }
   claim if succeeds { has_shape(result, positions.size, digits) }
   claim terminates
 
@@ -228,21 +222,18 @@ pub fn shape(
       if position.numerator.value() == 0 {
         result[i].units.value() == if mode.order == 0 { big.power(10, digits) } else { 0 }
       } else {
-        is_found_height(mode, quantity, position, digits, result[i].units.value())
+        is_found_height(mode, position, digits, result[i].units.value())
       }
     }
   }
 
   // It only fails to settle when a height away from the center has used up the caller's attempts.
   claim if fails NotSettled(_) { heights.settled_height failed _ }
-  claim before heights.settled_height(_, _, position, _, allowed, _) {
+  claim before heights.settled_height(_, position, _, allowed, _) {
     position.numerator.value() > 0 and allowed == attempts
   }
 
   if wall != mode.wall { fail WrongWall { listed: mode.wall } }
 
-  match wall {
-    :soft => heights.evaluate(mode, :value, positions, digits, attempts)
-    :rigid => heights.evaluate(mode, :slope, positions, digits, attempts)
-  }
+  heights.evaluate(mode, positions, digits, attempts)
 }

@@ -5,9 +5,10 @@
 import big { Integer, Nat }
 import ./argument { Argument }
 import ./fixed { Digits, Fixed, Order, ZeroNumber }
-import ./mode { Mode, Wall, has_found_zeros, has_wall, times_listed, was_found_rising }
+import ./mode {
+  Mode, Wall, has_found_zeros, has_wall, times_listed, vanishing_at, was_found_rising,
+}
 import ./plan { Plans }
-import ./run { Quantity }
 import ./settling { Attempts, GuardBits, NotSettled }
 import ./sweep { Ratio }
 import ./tally { Tallies }
@@ -34,61 +35,54 @@ pub spec fn is_empty(lower: Argument, upper: Argument) -> Bool {
 // just once, and no other.
 pub spec fn has_counted_modes(
   listed: [Mode],
-  quantity: Quantity,
+  wall: Wall,
   lower: Argument,
   upper: Argument,
 ) -> Bool {
   highest = upper.numerator.value() / upper.denominator.value()
   (every order: Int { 0 <= order <= highest or has_numbers(listed, order, 0, 0) })
-    and every order in 0..highest + 1 { has_counted_order(listed, quantity, lower, upper, order) }
+    and every order in 0..highest + 1 { has_counted_order(listed, wall, lower, upper, order) }
 }
 
 spec fn has_counted_order(
   listed: [Mode],
-  quantity: Quantity,
+  wall: Wall,
   lower: Argument,
   upper: Argument,
   order: Int,
 ) -> Bool {
   any Tallies.read(at_lower, _) returned some(skipped) {
-    counts(at_lower, lower, quantity, order, skipped)
+    counts(at_lower, lower, wall, order, skipped)
       and any Tallies.read(at_upper, _) returned some(last) {
-        counts(at_upper, upper, quantity, order, last) and has_numbers(listed, order, skipped, last)
+        counts(at_upper, upper, wall, order, last) and has_numbers(listed, order, skipped, last)
       }
   }
 }
 
 // Says whether over a million modes were counted between the bounds, at one order and those above
 // it. `higher` lists the ones above, once each.
-spec fn counted_over_a_million(quantity: Quantity, lower: Argument, upper: Argument) -> Bool {
+spec fn counted_over_a_million(wall: Wall, lower: Argument, upper: Argument) -> Bool {
   highest = upper.numerator.value() / upper.denominator.value()
   last has_room(higher, more) returned false
     and higher.size + more > 1_000_000
     and last Tallies.read(at_upper, order) returned some(total)
-    and counts(at_upper, upper, quantity, order, total)
+    and counts(at_upper, upper, wall, order, total)
     and (any Tallies.read(at_lower, _) returned some(skipped) {
-      counts(at_lower, lower, quantity, order, skipped) and more == total - skipped
+      counts(at_lower, lower, wall, order, skipped) and more == total - skipped
     })
     and (every entry in higher { order < entry.order <= highest })
-    and every done in order + 1..highest + 1 {
-      has_counted_order(higher, quantity, lower, upper, done)
-    }
+    and every done in order + 1..highest + 1 { has_counted_order(higher, wall, lower, upper, done) }
 }
 
 // Says whether both runs at this bound show this count at this order.
-spec fn counts(
-  tallies: Tallies,
-  bound: Argument,
-  quantity: Quantity,
-  order: Int,
-  count: Int,
-) -> Bool {
-  is_at(tallies, bound, quantity) and tallies.both_show(order, count)
+spec fn counts(tallies: Tallies, bound: Argument, wall: Wall, order: Int, count: Int) -> Bool {
+  is_at(tallies, bound, wall) and tallies.both_show(order, count)
 }
 
-// Says whether the runs are at exactly this bound, or at 1 if it's less.
-spec fn is_at(tallies: Tallies, bound: Argument, quantity: Quantity) -> Bool {
+// Says whether the runs count this wall's modes at exactly this bound, or at 1 if it's less.
+spec fn is_at(tallies: Tallies, bound: Argument, wall: Wall) -> Bool {
   (top, bottom) = (bound.numerator.value(), bound.denominator.value())
+  quantity = vanishing_at(wall)
   if top < bottom { tallies.is_for(1, 1, quantity) } else { tallies.is_for(top, bottom, quantity) }
 }
 
@@ -104,64 +98,54 @@ pub spec fn gave_up_after(attempts: Int) -> Bool {
   members.calls.size == attempts and every members returned listed { listed is none }
 }
 
-// Returns the wall's modes, which are the zeros of `quantity`.
 pub fn modes(
   wall: Wall,
-  quantity: Quantity,
   lower: Argument,
   upper: Argument,
   digits: Digits,
   attempts: Attempts,
 ) -> List<Mode> fails TooWide | NotSettled {
   claim if is_empty(lower, upper) { succeeds and result.is_empty() }
-  claim if succeeds and not is_empty(lower, upper) {
-    has_counted_modes(result, quantity, lower, upper)
-  }
+  claim if succeeds and not is_empty(lower, upper) { has_counted_modes(result, wall, lower, upper) }
 
   claim if succeeds { result.size <= max_modes and has_wall(result, wall) }
-  claim if succeeds { has_found_zeros(result, quantity, digits) }
-  claim if succeeds { was_found_rising(result, quantity) }
+  claim if succeeds { has_found_zeros(result, digits) }
+  claim if succeeds { was_found_rising(result) }
 
   if upper.numerator.sign() <= 0 or not is_below(lower, upper) { return [] }
 
-  var found =
-    settling.settle(attempts, guard_bits => members(wall, quantity, lower, upper, guard_bits))
+  var found = settling.settle(attempts, guard_bits => members(wall, lower, upper, guard_bits))
 
   // Modes near x are about 4 / x apart, so with this many digits only a few print alike.
   sorting_digits = max(digits, u64(highest_order(upper)).bit_width() / 3 + 2)
-  mode.find_and_sort(edit found, quantity, digits, sorting_digits, attempts)
+  mode.find_and_sort(edit found, digits, sorting_digits, attempts)
   found
 }
 
 // Returns the band's modes with their zeros left blank, if two runs agree on each order's count at
 // each bound. It stops at the first order whose modes would take the list past the limit.
-fn members(
-  wall: Wall,
-  quantity: Quantity,
-  lower: Argument,
-  upper: Argument,
-  guard_bits: GuardBits,
-) -> List<Mode>? fails TooWide {
+fn members(wall: Wall, lower: Argument, upper: Argument, guard_bits: GuardBits) -> List<Mode>?
+    fails TooWide {
   require not upper.numerator.negative
-  claim if succeeds and result is some(listed) { has_counted_modes(listed, quantity, lower, upper) }
+  claim if succeeds and result is some(listed) { has_counted_modes(listed, wall, lower, upper) }
   claim if succeeds and result is some(listed) {
     listed.size <= max_modes and has_wall(listed, wall)
   }
 
-  claim if fails { counted_over_a_million(quantity, lower, upper) }
+  claim if fails { counted_over_a_million(wall, lower, upper) }
 
-  var at_lower = tallies_at(lower, quantity, guard_bits)
-  var at_upper = tallies_at(upper, quantity, guard_bits)
+  var at_lower = tallies_at(lower, wall, guard_bits)
+  var at_upper = tallies_at(upper, wall, guard_bits)
   var found = List<Mode>()
   highest = highest_order(upper)
   for order in reverse 0..highest + 1 {
     // The list is never longer than the limit, even if the attempt doesn't go on to return it.
     invariant found.size <= max_modes
-    invariant is_at(at_lower, lower, quantity) and at_lower.can_read(order - 1)
-    invariant is_at(at_upper, upper, quantity) and at_upper.can_read(order - 1)
+    invariant is_at(at_lower, lower, wall) and at_lower.can_read(order - 1)
+    invariant is_at(at_upper, upper, wall) and at_upper.can_read(order - 1)
     invariant every entry in found { order <= entry.order <= highest and entry.wall == wall }
     invariant every done in order..highest + 1 {
-      has_counted_order(found, quantity, lower, upper, done)
+      has_counted_order(found, wall, lower, upper, done)
     }
 
     skipped = try at_lower.read(order)
@@ -191,14 +175,14 @@ fn has_room(found: [Mode], more: Int) -> Bool { more <= max_modes - found.size }
 
 // No mode is below 1, so a smaller bound is counted at 1. The recurrence divides by x, and at a
 // tiny one, order 0's slope would seem too near its zero at 0.
-fn tallies_at(bound: Argument, quantity: Quantity, guard_bits: GuardBits) -> Tallies {
+fn tallies_at(bound: Argument, wall: Wall, guard_bits: GuardBits) -> Tallies {
   x = if bound.numerator.compare(bound.denominator.to_integer()) < 0 {
     Ratio { numerator: Nat.from_u64(1), denominator: Nat.from_u64(1) }
   } else {
     Ratio { numerator: bound.numerator.magnitude, denominator: bound.denominator }
   }
 
-  Tallies.new(x, quantity, Plans.new(x, :ratio, 0, guard_bits))
+  Tallies.new(x, wall.quantity(), Plans.new(x, :ratio, 0, guard_bits))
 }
 
 // An order's zeros are all above the order, so none past the bound's whole part has one below it.

@@ -6,11 +6,11 @@
 import big { Integer }
 import ./argument { Argument }
 import ./fixed { Digits, Fixed, Order, has_shape }
-import ./mode { Mode }
+import ./mode { Mode, vanishing_at }
 import ./orders
 import ./plan { Plans }
 import ./roots { Estimates }
-import ./run { Quantity, Run }
+import ./run { Run }
 import ./settling { Attempts, GuardBits, NotSettled }
 import ./sweep { Ratio }
 
@@ -27,15 +27,9 @@ pub spec fn is_in_pipe(position: Argument) -> Bool {
 
 // Says whether two runs have both given these units at the mode's order, each at the position times
 // its own estimate of the mode's zero, and one had a higher starting order and more words.
-pub spec fn is_found_height(
-  mode: Mode,
-  quantity: Quantity,
-  position: Argument,
-  digits: Digits,
-  units: Int,
-) -> Bool {
+pub spec fn is_found_height(mode: Mode, position: Argument, digits: Digits, units: Int) -> Bool {
   any guard_bits: GuardBits {
-    zero = roots.estimates(quantity, mode.order, mode.number, digits, guard_bits)
+    zero = roots.estimates(vanishing_at(mode.wall), mode.order, mode.number, digits, guard_bits)
     two_runs_gave(mode.order, zero, position, digits, guard_bits, units)
   }
 }
@@ -75,36 +69,24 @@ spec fn gives(
 }
 
 // Says whether each entry is what the search for the mode's zero gives, at its key's guard bits.
-spec fn are_estimates(
-  zeros: Map<GuardBits, Estimates>,
-  mode: Mode,
-  quantity: Quantity,
-  digits: Digits,
-) -> Bool {
+spec fn are_estimates(zeros: Map<GuardBits, Estimates>, mode: Mode, digits: Digits) -> Bool {
   every guard_bits, zero in zeros {
-    zero == roots.estimates(quantity, mode.order, mode.number, digits, guard_bits)
+    zero == roots.estimates(vanishing_at(mode.wall), mode.order, mode.number, digits, guard_bits)
   }
 }
 
 // Says whether the height is exact at the center, and was found by two runs anywhere else.
-spec fn is_height(
-  mode: Mode,
-  quantity: Quantity,
-  position: Argument,
-  digits: Digits,
-  units: Int,
-) -> Bool {
+spec fn is_height(mode: Mode, position: Argument, digits: Digits, units: Int) -> Bool {
   if position.numerator.value() == 0 {
     units == if mode.order == 0 { big.power(10, digits) } else { 0 }
   } else {
-    is_found_height(mode, quantity, position, digits, units)
+    is_found_height(mode, position, digits, units)
   }
 }
 
-// Returns the height at each position. The mode is a zero of `quantity`.
+// Returns the height at each position.
 pub fn evaluate(
   mode: Mode,
-  quantity: Quantity,
   positions: [Argument],
   digits: Digits,
   attempts: Attempts,
@@ -112,9 +94,7 @@ pub fn evaluate(
   claim (fails InvalidPosition(_)) == any position in positions { not is_in_pipe(position) }
   claim if succeeds { has_shape(result, positions.size, digits) }
   claim if succeeds {
-    every i, position in positions {
-      is_height(mode, quantity, position, digits, result[i].units.value())
-    }
+    every i, position in positions { is_height(mode, position, digits, result[i].units.value()) }
   }
 
   claim if fails NotSettled(_) { settled_height failed _ }
@@ -125,15 +105,15 @@ pub fn evaluate(
   var zeros = Map<GuardBits, Estimates>()
   var heights = List<Fixed>()
   for at, position in positions {
-    invariant are_estimates(zeros, mode, quantity, digits) and has_shape(heights, at, digits)
+    invariant are_estimates(zeros, mode, digits) and has_shape(heights, at, digits)
     invariant every i in 0..at {
-      is_height(mode, quantity, positions[i], digits, heights[i].units.value())
+      is_height(mode, positions[i], digits, heights[i].units.value())
     }
 
     units = if position.numerator.is_zero() {
       orders.units_at_zero(:value, mode.order, digits)
     } else {
-      settled_height(mode, quantity, position, digits, attempts, edit zeros)
+      settled_height(mode, position, digits, attempts, edit zeros)
     }
 
     heights.push(Fixed { units, digits })
@@ -145,18 +125,15 @@ pub fn evaluate(
 // Returns a height away from the center. `zeros` holds the estimates of the attempts made so far.
 pub fn settled_height(
   mode: Mode,
-  quantity: Quantity,
   position: Argument,
   digits: Digits,
   attempts: Attempts,
   edit zeros: Map<GuardBits, Estimates>,
 ) -> Integer fails NotSettled {
   require position.numerator.sign() > 0
-  proved require are_estimates(zeros, mode, quantity, digits)
-  claim are_estimates(zeros, mode, quantity, digits)
-  claim if succeeds {
-    is_found_height(mode, quantity, position, digits, result.value())
-  }
+  proved require are_estimates(zeros, mode, digits)
+  claim are_estimates(zeros, mode, digits)
+  claim if succeeds { is_found_height(mode, position, digits, result.value()) }
 
   claim if fails {
     attempt.calls.size == attempts and every attempt returned units { units is none }
@@ -164,35 +141,33 @@ pub fn settled_height(
 
   settling.settle(attempts, guard_bits => {
     // An attempt that doesn't settle still leaves its estimates fit for the next position.
-    invariant are_estimates(zeros, mode, quantity, digits)
+    invariant are_estimates(zeros, mode, digits)
 
-    attempt(mode, quantity, position, digits, guard_bits, edit zeros)
+    attempt(mode, position, digits, guard_bits, edit zeros)
   })
 }
 
 // Makes one attempt at a height, and finds the zero for it if no earlier position has.
 fn attempt(
   mode: Mode,
-  quantity: Quantity,
   position: Argument,
   digits: Digits,
   guard_bits: GuardBits,
   edit zeros: Map<GuardBits, Estimates>,
 ) -> Integer? {
   require position.numerator.sign() > 0
-  proved require are_estimates(zeros, mode, quantity, digits)
-  claim are_estimates(zeros, mode, quantity, digits)
-  claim if result is some(units) {
-    is_found_height(mode, quantity, position, digits, units.value())
-  }
+  proved require are_estimates(zeros, mode, digits)
+  claim are_estimates(zeros, mode, digits)
+  claim if result is some(units) { is_found_height(mode, position, digits, units.value()) }
 
   claim if result is none { last compare_runs returned none }
 
   zero = zeros.get_or_insert_by(guard_bits, () => {
-    roots.estimates(quantity, mode.order, mode.number, digits, guard_bits)
+    roots.estimates(mode.wall.quantity(), mode.order, mode.number, digits, guard_bits)
   })
 
-  prove zero == roots.estimates(quantity, mode.order, mode.number, digits, guard_bits)
+  prove zero
+    == roots.estimates(vanishing_at(mode.wall), mode.order, mode.number, digits, guard_bits)
   plans = Plans.new(stretched(position, zero.coarse), :values, digits, guard_bits)
   compare_runs(mode.order, zero, position, digits, plans)
 }

@@ -1,5 +1,6 @@
 import ./fixed { power_of_ten }
 import ./plan { Plan }
+import ./run { Quantity }
 import ./words
 
 fn position_of(top: Int, bottom: Int) -> Argument {

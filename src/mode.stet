@@ -10,6 +10,20 @@ part proofs/mode
 // A soft wall's modes are the zeros of the values, and a rigid wall's are the zeros of the slopes.
 pub type Wall = soft | rigid
 
+// Returns the quantity whose zeros are this wall's modes.
+internal fn Wall.quantity(self) -> Quantity {
+  match self {
+    :soft => :value
+    :rigid => :slope
+  }
+}
+
+// Returns the quantity that has to be zero at a wall. The claims use this and not `Wall.quantity`,
+// so that a slip there would break them.
+pub spec fn vanishing_at(wall: Wall) -> Quantity {
+  if wall is :rigid { :slope } else { :value }
+}
+
 // `number` counts from 1 among all of the order's positive zeros. The same order and number name
 // another mode at the other wall.
 pub data Mode { order: Order, number: ZeroNumber, zero: Fixed, wall: Wall }
@@ -47,22 +61,22 @@ spec fn has_same_places(a: [Mode], b: [Mode]) -> Bool {
   }
 }
 
-// Says whether each zero is what two runs gave, in the search for its order and number.
-pub spec fn has_found_zeros(modes: [Mode], quantity: Quantity, digits: Int) -> Bool {
+// Says whether each zero is what two runs gave, in the search for its wall, order and number.
+pub spec fn has_found_zeros(modes: [Mode], digits: Int) -> Bool {
   every mode in modes {
     mode.zero.digits == digits
-      and is_found_zero(quantity, mode.order, mode.number, digits, mode.zero)
+      and is_found_zero(vanishing_at(mode.wall), mode.order, mode.number, digits, mode.zero)
   }
 }
 
 // Says whether, to some count of digits, a's zero has been found to be less than b's.
-spec fn was_found_lower(a: Mode, b: Mode, quantity: Quantity) -> Bool {
+spec fn was_found_lower(a: Mode, b: Mode) -> Bool {
   any roots.zero(of, order, number, _, _) returned low {
-    of == quantity
+    of == vanishing_at(a.wall)
       and order == a.order
       and number == a.number
       and any roots.zero(next_of, next_order, next_number, _, _) returned high {
-        next_of == quantity
+        next_of == vanishing_at(b.wall)
           and next_order == b.order
           and next_number == b.number
           and high.digits == low.digits
@@ -71,83 +85,81 @@ spec fn was_found_lower(a: Mode, b: Mode, quantity: Quantity) -> Bool {
   }
 }
 
-pub spec fn was_found_rising(modes: [Mode], quantity: Quantity) -> Bool {
-  every i in 1..modes.size { was_found_lower(modes[i - 1], modes[i], quantity) }
+pub spec fn was_found_rising(modes: [Mode]) -> Bool {
+  every i in 1..modes.size { was_found_lower(modes[i - 1], modes[i]) }
 }
 
 // Says whether a's zero is less than b's, as they stand or as they were found again.
-spec fn is_below(a: Mode, b: Mode, quantity: Quantity) -> Bool {
-  a.zero.units.value() < b.zero.units.value() or was_found_lower(a, b, quantity)
+spec fn is_below(a: Mode, b: Mode) -> Bool {
+  a.zero.units.value() < b.zero.units.value() or was_found_lower(a, b)
 }
 
-spec fn is_rising(modes: [Mode], quantity: Quantity) -> Bool {
-  every i in 1..modes.size { is_below(modes[i - 1], modes[i], quantity) }
+spec fn is_rising(modes: [Mode]) -> Bool {
+  every i in 1..modes.size { is_below(modes[i - 1], modes[i]) }
 }
 
 // Gives each mode its zero to `digits`, and puts them in the order of their true zeros. They're
 // sorted with `sorting_digits`, which is faster the fewer of them then print alike.
-pub fn find_and_sort(
-  edit modes: [Mode],
-  quantity: Quantity,
-  digits: Digits,
-  sorting_digits: Digits,
-  attempts: Attempts,
-) fails NotSettled {
+pub fn find_and_sort(edit modes: [Mode], digits: Digits, sorting_digits: Digits, attempts: Attempts)
+    fails NotSettled {
   require digits <= sorting_digits
   claim if succeeds { has_same_modes(modes, old modes) }
   claim every wall: Wall {
     if succeeds and has_wall(old modes, wall) { has_wall(modes, wall) }
   }
 
-  claim if succeeds { has_found_zeros(modes, quantity, digits) }
-  claim if succeeds { was_found_rising(modes, quantity) }
+  claim if succeeds { has_found_zeros(modes, digits) }
+  claim if succeeds { was_found_rising(modes) }
 
-  find_zeros(edit modes, quantity, sorting_digits, attempts)
+  find_zeros(edit modes, sorting_digits, attempts)
   spec unsorted = modes
-  sort(edit modes, quantity, attempts)
+  sort(edit modes, attempts)
   spec rising = modes
   proof {
     places_keep_modes(unsorted, old modes)
     sorting_keeps_modes(rising, unsorted)
   }
 
-  prove has_found_zeros(rising, quantity, sorting_digits)
-  prove was_found_rising(rising, quantity)
+  prove has_found_zeros(rising, sorting_digits)
+  prove was_found_rising(rising)
 
   // Rounding a rounded zero again could give the wrong digit.
-  if digits < sorting_digits { find_zeros(edit modes, quantity, digits, attempts) }
+  if digits < sorting_digits { find_zeros(edit modes, digits, attempts) }
   proof places_keep_modes(modes, rising)
 }
 
+// Works out a mode's zero afresh, whatever digits it has now.
+fn Mode.find_zero(self, digits: Digits, attempts: Attempts) -> Fixed fails NotSettled {
+  roots.zero(@wall.quantity(), @order, @number, digits, attempts)
+}
+
 // Gives each mode its zero, to these digits.
-fn find_zeros(edit modes: [Mode], quantity: Quantity, digits: Digits, attempts: Attempts)
-    fails NotSettled {
-  claim if succeeds { has_found_zeros(modes, quantity, digits) }
+fn find_zeros(edit modes: [Mode], digits: Digits, attempts: Attempts) fails NotSettled {
+  claim if succeeds { has_found_zeros(modes, digits) }
   claim has_same_places(modes, old modes)
 
   for i in 0..modes.size {
-    invariant has_same_places(modes, old modes) and has_found_zeros(modes[..i], quantity, digits)
+    invariant has_same_places(modes, old modes) and has_found_zeros(modes[..i], digits)
 
-    modes[i].zero = roots.zero(quantity, modes[i].order, modes[i].number, digits, attempts)
+    modes[i].zero = modes[i].find_zero(digits, attempts)
   }
 }
 
 // Sorts modes by their true zeros. Their rounded zeros do most of that, and the rest is slow if
 // many of them print alike. It works in place, so that nothing is kept beyond the output.
-fn sort(edit modes: [Mode], quantity: Quantity, attempts: Attempts) fails NotSettled {
+fn sort(edit modes: [Mode], attempts: Attempts) fails NotSettled {
   claim is_permutation(modes, old modes)
-  claim if succeeds { is_rising(modes, quantity) }
+  claim if succeeds { is_rising(modes) }
 
   sorted.sort_unstable(edit modes, (a, b) => a.zero.units.compare(b.zero.units) < 0)
   for next in 1..modes.size {
-    invariant is_permutation(modes, old modes)
-      and is_rising(modes[..min(next, modes.size)], quantity)
+    invariant is_permutation(modes, old modes) and is_rising(modes[..min(next, modes.size)])
 
     var at = next
-    while at > 0 and not is_lower(modes[at - 1], modes[at], quantity, attempts) {
+    while at > 0 and not is_lower(modes[at - 1], modes[at], attempts) {
       invariant 0 <= at <= next and is_permutation(modes, old modes)
-      invariant every i in 1..next + 1 { i == at or is_below(modes[i - 1], modes[i], quantity) }
-      invariant at == 0 or at == next or is_below(modes[at - 1], modes[at + 1], quantity)
+      invariant every i in 1..next + 1 { i == at or is_below(modes[i - 1], modes[i]) }
+      invariant at == 0 or at == next or is_below(modes[at - 1], modes[at + 1])
 
       modes.swap(at - 1, at)
       at -= 1
@@ -157,9 +169,9 @@ fn sort(edit modes: [Mode], quantity: Quantity, attempts: Attempts) fails NotSet
 
 // Says whether a's true zero is below b's. No two modes of a wall share one, so enough digits
 // always tell them apart.
-fn is_lower(a: Mode, b: Mode, quantity: Quantity, attempts: Attempts) -> Bool fails NotSettled {
+fn is_lower(a: Mode, b: Mode, attempts: Attempts) -> Bool fails NotSettled {
   claim if succeeds {
-    if result { is_below(a, b, quantity) } else { is_below(b, a, quantity) }
+    if result { is_below(a, b) } else { is_below(b, a) }
   }
 
   // It only gives up once it has found both zeros again at each attempt, or one doesn't settle.
@@ -169,10 +181,7 @@ fn is_lower(a: Mode, b: Mode, quantity: Quantity, attempts: Attempts) -> Bool fa
 
   settling.settle(attempts, guard_bits => {
     digits = guard_bits / 3
-    rounds_lower(
-      roots.zero(quantity, a.order, a.number, digits, attempts),
-      roots.zero(quantity, b.order, b.number, digits, attempts),
-    )
+    rounds_lower(a.find_zero(digits, attempts), b.find_zero(digits, attempts))
   })
 }
 
