@@ -9,7 +9,7 @@ import ./fixed { Digits, Fixed, Order, has_shape }
 import ./mode { Mode, vanishing_at }
 import ./orders
 import ./plan { Plans }
-import ./roots { Estimates }
+import ./roots { Estimate, Estimates }
 import ./run { Run }
 import ./settling { Attempts, GuardBits, NotSettled }
 import ./sweep { Ratio }
@@ -56,13 +56,14 @@ spec fn two_runs_gave(
 spec fn gives(
   run: Run,
   order: Int,
-  zero: Ratio,
+  zero: Estimate,
   position: Argument,
   digits: Int,
   units: Int,
 ) -> Bool {
-  run.sweep.x.numerator.value() == position.numerator.value() * zero.numerator.value()
-    and run.sweep.x.denominator.value() == position.denominator.value() * zero.denominator.value()
+  run.sweep.x.numerator.value() == position.numerator.value() * zero.scaled.value()
+    and run.sweep.x.denominator.value()
+      == position.denominator.value() * big.power(2, 64 * zero.point)
     and run.quantity == :value
     and run.digits == digits
     and run.shows(order, units)
@@ -199,11 +200,11 @@ fn compare_runs(
 }
 
 // Returns the position times the zero, exactly.
-fn stretched(position: Argument, zero: Ratio) -> Ratio {
+fn stretched(position: Argument, zero: Estimate) -> Ratio {
   require not position.numerator.is_zero()
 
   Ratio {
-    numerator: position.numerator.magnitude.mul(zero.numerator),
-    denominator: position.denominator.mul(zero.denominator),
+    numerator: position.numerator.magnitude.mul(zero.scaled.magnitude),
+    denominator: position.denominator.shl(64 * zero.point),
   }
 }

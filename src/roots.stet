@@ -1,4 +1,7 @@
 // Finds zeros of values and of slopes, by correcting a guess with one sweep after another.
+//
+// There's one search, and `estimates` is one attempt at it. `zero` rounds what that finds, and a
+// mode's heights use it unrounded.
 import big { Integer, Nat }
 import ./fixed { Count, Digits, Fixed, Order, ZeroNumber, has_shape, limit, power_of_ten }
 import ./guess
@@ -15,10 +18,11 @@ const max_corrections = 64
 type Point = Int where 1 <= it <= limit
 
 // The positive number `scaled / 2^(64 point)`.
-data Estimate { scaled: Integer, point: Point } where not scaled.negative and not scaled.is_zero()
+pub data Estimate { scaled: Integer, point: Point }
+  where not scaled.negative and not scaled.is_zero()
 
-// One zero, as a coarse run and a fine run each found it.
-pub data Estimates { coarse: Ratio, fine: Ratio }
+// One zero, as a coarse run and a fine run each found it, and the plans that they ran to.
+pub data Estimates { coarse: Estimate, fine: Estimate, plans: Plans }
 
 // Says whether the search for the `index`th zero of this order returned this one, from two runs.
 pub spec fn is_found_zero(
@@ -34,19 +38,11 @@ pub spec fn is_found_zero(
     }
 }
 
-// Says whether two corrections for this quantity and order have both given a number that's nearest
-// to these units, and one's sweep had a higher starting order and more words than the other's.
+// Says whether two runs have estimated a zero of this quantity and order, and both estimates are
+// nearest to these units.
 spec fn two_runs_found(quantity: Quantity, order: Int, digits: Int, units: Int) -> Bool {
-  any Estimate.corrected(_, coarse_of, coarse) returned first {
-    coarse_of == quantity
-      and coarse.order == order
-      and first.0.in_units(digits).has_nearest(units)
-      and any Estimate.corrected(_, fine_of, fine) returned second {
-        fine_of == quantity
-          and fine.order == order
-          and second.0.in_units(digits).has_nearest(units)
-          and fine.is_finer_than(coarse)
-      }
+  any estimates returned found {
+    two_runs_estimated(quantity, order, found) and found.have_nearest(digits, units)
   }
 }
 
@@ -56,11 +52,11 @@ spec fn two_runs_estimated(quantity: Quantity, order: Int, found: Estimates) -> 
   any Estimate.corrected(_, coarse_of, coarse) returned first {
     coarse_of == quantity
       and coarse.order == order
-      and first.0.is_ratio(found.coarse)
+      and first.0 == found.coarse
       and any Estimate.corrected(_, fine_of, fine) returned second {
         fine_of == quantity
           and fine.order == order
-          and second.0.is_ratio(found.fine)
+          and second.0 == found.fine
           and fine.is_finer_than(coarse)
       }
   }
@@ -103,27 +99,16 @@ pub fn zero(
     result.digits == digits and two_runs_found(quantity, order, digits, result.units.value())
   }
 
-  // The runs correct what came of the guess at this zero, and no other.
-  claim before approach(of, at, start, _) {
-    of == quantity and at == order and start == first_guess(quantity, order, index)
-  }
-
-  claim before compare_runs(_, _, rough, _, _) { last approach returned found and found == rough }
+  // Each attempt looks for this zero, and no other.
+  claim before estimates(of, at, asked, _, _) { of == quantity and at == order and asked == index }
 
   claim if fails {
-    compare_runs.calls.size == attempts and every compare_runs returned units { units is none }
+    Estimates.agreed.calls.size == attempts
+      and every Estimates.agreed returned units { units is none }
   }
 
-  start = first_guess(quantity, order, index)
   units = settling.settle(attempts, guard_bits => {
-    rough = approach(quantity, order, start, rough_bits(digits, guard_bits))
-    compare_runs(
-      quantity,
-      order,
-      rough,
-      digits,
-      Plans.new(rough.ratio(), :ratio, digits, guard_bits),
-    )
+    estimates(quantity, order, index, digits, guard_bits).agreed(digits)
   })
 
   Fixed { units, digits }
@@ -134,10 +119,11 @@ pub fn zero(
 pub fn estimates(
   quantity: Quantity,
   order: Order,
-  index: ZeroNumber,
+  index: Size,
   digits: Digits,
   guard_bits: GuardBits,
 ) -> Estimates {
+  require index >= 1
   claim two_runs_estimated(quantity, order, result)
 
   // The runs correct what came of the guess at this zero, and no other.
@@ -145,22 +131,24 @@ pub fn estimates(
     of == quantity and at == order and start == first_guess(quantity, order, index)
   }
 
-  claim any approach returned rough {
-    any correct(_, _, from, _) returned first {
-      from == rough
-        and first.0.is_ratio(result.coarse)
-        and any correct(_, _, next, _) returned second {
-          next == first.0 and second.0.is_ratio(result.fine)
-        }
-    }
-  }
+  claim before correct_twice(_, _, rough, _) { last approach returned found and found == rough }
+  claim last correct_twice returned found and found == result
 
   start = first_guess(quantity, order, index)
   rough = approach(quantity, order, start, rough_bits(digits, guard_bits))
-  plans = Plans.new(rough.ratio(), :ratio, digits, guard_bits)
-  (coarse, _) = correct(quantity, order, rough, plans.coarse)
-  (fine, _) = correct(quantity, order, coarse, plans.fine)
-  Estimates { coarse: coarse.ratio(), fine: fine.ratio() }
+  correct_twice(quantity, order, rough, Plans.new(rough.ratio(), :ratio, digits, guard_bits))
+}
+
+// Returns the zero in units of the last digit, if both runs give the same one.
+fn Estimates.agreed(self, digits: Digits) -> Integer? {
+  claim if result is some(units) { @have_nearest(digits, units.value()) }
+  claim if result is none { last settling.agreed returned none }
+
+  settling.agreed(@coarse.rounded(digits, @plans.coarse), @fine.rounded(digits, @plans.fine))
+}
+
+spec fn Estimates.have_nearest(self, digits: Int, units: Int) -> Bool {
+  @coarse.in_units(digits).has_nearest(units) and @fine.in_units(digits).has_nearest(units)
 }
 
 // Returns how many good bits an estimate needs, for the coarse run's one correction to be enough.
@@ -182,16 +170,10 @@ fn went_astray() -> never {
   panic("an estimate of a zero stays finite, and above its order")
 }
 
-// Returns the zero if both runs give the same one. The fine run corrects the coarse run's answer,
-// so it also shows up one that hadn't converged.
-fn compare_runs(
-  quantity: Quantity,
-  order: Order,
-  rough: Estimate,
-  digits: Digits,
-  plans: Plans,
-) -> Integer? {
-  claim if result is some(units) { two_runs_found(quantity, order, digits, units.value()) }
+// Makes the two runs. The fine one corrects the coarse one's answer, so it also shows up one that
+// hadn't converged.
+fn correct_twice(quantity: Quantity, order: Order, rough: Estimate, plans: Plans) -> Estimates {
+  claim two_runs_estimated(quantity, order, result)
   claim before correct(_, _, estimate, _) {
     if correct called {
       last correct returned found and found.0 == estimate
@@ -200,11 +182,14 @@ fn compare_runs(
     }
   }
 
-  claim if result is none { last settling.agreed returned none }
+  claim any correct(_, _, from, _) returned first { from == rough and first.0 == result.coarse }
+  claim any correct(_, _, from, _) returned second {
+    from == result.coarse and second.0 == result.fine
+  }
 
   (coarse, _) = correct(quantity, order, rough, plans.coarse)
   (fine, _) = correct(quantity, order, coarse, plans.fine)
-  settling.agreed(coarse.rounded(digits, plans.coarse), fine.rounded(digits, plans.fine))
+  Estimates { coarse, fine, plans }
 }
 
 // Corrects a guess until it has this many good bits after the point. Each sweep is only as precise
@@ -290,10 +275,6 @@ fn Estimate.with_point(self, point: Point) -> Estimate {
 
 fn Estimate.ratio(self) -> Ratio {
   Ratio { numerator: @scaled.magnitude, denominator: Nat.from_u64(1).shl(64 * @point) }
-}
-
-spec fn Estimate.is_ratio(self, x: Ratio) -> Bool {
-  x.numerator.value() == @scaled.value() and x.denominator.value() == big.power(2, 64 * @point)
 }
 
 spec fn Estimate.in_units(self, digits: Int) -> Fraction {

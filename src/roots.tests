@@ -7,16 +7,17 @@ test "no zero is returned if a run starts too low, or has too few words" {
   quantity = each(Quantity.all)
   rough = approach(quantity, 0, near_first_zero(quantity), 100)
   sound = Plans.new(rough.ratio(), :ratio, 60, 32)
-  expect compare_runs(quantity, 0, rough, 60, sound) is not none
+  expect correct_twice(quantity, 0, rough, sound).agreed(60) is not none
 
   spoiled = each(Plan { ..sound.coarse, start_order: 15 }, Plan { ..sound.coarse, precision: 3 })
-  expect compare_runs(quantity, 0, rough, 60, Plans.of(spoiled, sound.fine)) is none
+  expect correct_twice(quantity, 0, rough, Plans.of(spoiled, sound.fine)).agreed(60) is none
 }
 
 test "no zero is returned from an estimate that hasn't converged" {
   quantity = each(Quantity.all)
   start = near_first_zero(quantity)
-  expect compare_runs(quantity, 0, start, 20, Plans.new(start.ratio(), :ratio, 20, 32)) is none
+  plans = Plans.new(start.ratio(), :ratio, 20, 32)
+  expect correct_twice(quantity, 0, start, plans).agreed(20) is none
 }
 
 type Low = Int where 0 <= it <= 300
