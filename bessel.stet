@@ -15,7 +15,7 @@ import ./src/band { has_counted_modes }
 import ./src/fixed { has_shape }
 import ./src/heights { is_found_height, is_in_pipe }
 import ./src/mode { has_found_zeros, has_wall, was_found_rising }
-import ./src/orders { Request, gave_up_after, mirrored, two_runs_gave }
+import ./src/orders { Request, gave_up_after, is_found_at, mirrored }
 import ./src/roots { is_found_zero }
 import ./src/settling
 
@@ -61,7 +61,7 @@ pub fn values(
   // Anywhere else, each is what two different runs gave at |x|, with J(-x) = (-1)^n J(x).
   claim if succeeds and x.numerator.value() != 0 {
     every i in 0..count {
-      two_runs_gave(x, :value, digits, first + i, mirrored(result[i], x, first + i))
+      is_found_at(x, :value, digits, first + i, mirrored(result[i], x, first + i))
     }
   }
 
@@ -91,7 +91,7 @@ pub fn slopes(
   // Anywhere else, each is what two different runs gave at |x|, with J'(-x) = (-1)^(n+1) J'(x).
   claim if succeeds and x.numerator.value() != 0 {
     every i in 0..count {
-      two_runs_gave(x, :slope, digits, first + i, mirrored(result[i], x, first + i + 1))
+      is_found_at(x, :slope, digits, first + i, mirrored(result[i], x, first + i + 1))
     }
   }
 

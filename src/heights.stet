@@ -10,7 +10,8 @@ import ./mode { Mode, vanishing_at }
 import ./orders
 import ./plan { Plans }
 import ./roots { Estimate, Estimates }
-import ./run { Run }
+import ./rounding { Fraction }
+import ./run { Answer, Run, two_runs_gave }
 import ./settling { Attempts, GuardBits, NotSettled }
 import ./sweep { Ratio }
 
@@ -30,12 +31,13 @@ pub spec fn is_in_pipe(position: Argument) -> Bool {
 pub spec fn is_found_height(mode: Mode, position: Argument, digits: Digits, units: Int) -> Bool {
   any guard_bits: GuardBits {
     zero = roots.estimates(vanishing_at(mode.wall), mode.order, mode.number, digits, guard_bits)
-    two_runs_gave(mode.order, zero, position, digits, guard_bits, units)
+    is_found_from(mode.order, zero, position, digits, guard_bits, units)
   }
 }
 
-// The estimates have to be from the runs' own attempt, which `guard_bits` identifies.
-spec fn two_runs_gave(
+// Says whether two runs have given these units, each at the position times its own estimate. They
+// have to be from the estimates' own attempt, which `guard_bits` identifies.
+spec fn is_found_from(
   order: Int,
   zero: Estimates,
   position: Argument,
@@ -43,30 +45,15 @@ spec fn two_runs_gave(
   guard_bits: Int,
   units: Int,
 ) -> Bool {
-  any Run.read(coarse, _) returned some(_) {
-    gives(coarse, order, zero.coarse, position, digits, units)
-      and coarse.plan.guard_bits == guard_bits
-      and any Run.read(fine, _) returned some(_) {
-        gives(fine, order, zero.fine, position, digits, units)
-          and fine.sweep.is_finer_than(coarse.sweep)
-      }
-  }
+  answer = Answer { quantity: :value, order, digits, units }
+  two_runs_gave(answer, product(position, zero.coarse), product(position, zero.fine), guard_bits)
 }
 
-spec fn gives(
-  run: Run,
-  order: Int,
-  zero: Estimate,
-  position: Argument,
-  digits: Int,
-  units: Int,
-) -> Bool {
-  run.sweep.x.numerator.value() == position.numerator.value() * zero.scaled.value()
-    and run.sweep.x.denominator.value()
-      == position.denominator.value() * big.power(2, 64 * zero.point)
-    and run.quantity == :value
-    and run.digits == digits
-    and run.shows(order, units)
+spec fn product(position: Argument, zero: Estimate) -> Fraction {
+  Fraction {
+    top: position.numerator.value() * zero.scaled.value(),
+    bottom: position.denominator.value() * big.power(2, 64 * zero.point),
+  }
 }
 
 // Says whether each entry is what the search for the mode's zero gives, at its key's guard bits.
@@ -189,7 +176,7 @@ fn compare_runs(
 ) -> Integer? {
   require position.numerator.sign() > 0
   claim if result is some(units) {
-    two_runs_gave(order, zero, position, digits, plans.coarse.guard_bits, units.value())
+    is_found_from(order, zero, position, digits, plans.coarse.guard_bits, units.value())
   }
 
   claim if result is none { last settling.agreed returned none }

@@ -3,43 +3,26 @@ import big { Integer }
 import ./argument { Argument }
 import ./fixed { Count, Digits, Fixed, Order, has_shape, power_of_ten }
 import ./plan { Plans }
-import ./run { Quantity, Run }
+import ./rounding { Fraction }
+import ./run { Answer, Quantity, Run, two_runs_gave }
 import ./settling { Attempts, NotSettled }
 import ./sweep { Ratio }
 
 // The orders from `first` to `first + count - 1`, and how many decimal places each should have.
 pub data Request { quantity: Quantity, first: Order, count: Count, digits: Digits }
 
-// Says whether two runs at the size of x have both given these units at this order, and one of them
-// had a higher starting order and more words than the other.
-pub spec fn two_runs_gave(
+// Says whether two runs, both at the size of x, have given these units at this order.
+pub spec fn is_found_at(
   x: Argument,
   quantity: Quantity,
   digits: Int,
   order: Int,
   units: Int,
 ) -> Bool {
-  any Run.read(coarse, _) returned some(_) {
-    gives(coarse, x, quantity, digits, order, units)
-      and any Run.read(fine, _) returned some(_) {
-        gives(fine, x, quantity, digits, order, units) and fine.sweep.is_finer_than(coarse.sweep)
-      }
+  size = Fraction { top: x.numerator.magnitude.value(), bottom: x.denominator.value() }
+  any guard_bits: Int {
+    two_runs_gave(Answer { quantity, order, digits, units }, size, size, guard_bits)
   }
-}
-
-spec fn gives(
-  run: Run,
-  x: Argument,
-  quantity: Quantity,
-  digits: Int,
-  order: Int,
-  units: Int,
-) -> Bool {
-  run.sweep.x.numerator == x.numerator.magnitude
-    and run.sweep.x.denominator == x.denominator
-    and run.quantity == quantity
-    and run.digits == digits
-    and run.shows(order, units)
 }
 
 // Returns a number's units, times (-1)^power if x is negative.
@@ -68,7 +51,7 @@ pub fn evaluate(x: Argument, request: Request, attempts: Attempts) -> List<Fixed
     every i in 0..request.count {
       order = request.first + i
       power = if request.quantity is :slope { order + 1 } else { order }
-      two_runs_gave(x, request.quantity, request.digits, order, mirrored(result[i], x, power))
+      is_found_at(x, request.quantity, request.digits, order, mirrored(result[i], x, power))
     }
   }
 
@@ -131,13 +114,7 @@ fn compare_runs(x: Argument, request: Request, plans: Plans) -> List<Fixed>? {
 
   claim if result is some(numbers) {
     every i in 0..request.count {
-      two_runs_gave(
-        x,
-        request.quantity,
-        request.digits,
-        request.first + i,
-        numbers[i].units.value(),
-      )
+      is_found_at(x, request.quantity, request.digits, request.first + i, numbers[i].units.value())
     }
   }
 
@@ -150,11 +127,11 @@ fn compare_runs(x: Argument, request: Request, plans: Plans) -> List<Fixed>? {
   for order in reverse request.first..highest_order + 1 {
     invariant numbers.size == highest_order + 1 - order
     invariant every i, number in numbers {
-      two_runs_gave(x, request.quantity, request.digits, highest_order - i, number.units.value())
+      is_found_at(x, request.quantity, request.digits, highest_order - i, number.units.value())
     }
 
     units = try settling.agreed(coarse.read(order), fine.read(order))
-    prove two_runs_gave(x, request.quantity, request.digits, order, units.value())
+    prove is_found_at(x, request.quantity, request.digits, order, units.value())
     numbers.push(Fixed { units, digits: request.digits })
   }
 

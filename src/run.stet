@@ -50,6 +50,34 @@ pub spec fn Run.reading(self) -> Fraction {
   rounding.with_point(value, -@sweep.exponent)
 }
 
+// One number as a run gives it, in units of the last digit.
+pub spec data Answer { quantity: Quantity, order: Int, digits: Int, units: Int }
+
+// Says whether two runs have both given this answer, each at exactly its own argument. The coarse
+// one had these guard bits, and the fine one had a higher starting order and more words.
+pub spec fn two_runs_gave(
+  answer: Answer,
+  coarse_x: Fraction,
+  fine_x: Fraction,
+  guard_bits: Int,
+) -> Bool {
+  any Run.read(coarse, _) returned some(_) {
+    coarse.gives(answer, coarse_x)
+      and coarse.plan.guard_bits == guard_bits
+      and any Run.read(fine, _) returned some(_) {
+        fine.gives(answer, fine_x) and fine.sweep.is_finer_than(coarse.sweep)
+      }
+  }
+}
+
+spec fn Run.gives(self, answer: Answer, x: Fraction) -> Bool {
+  @sweep.x.numerator.value() == x.top
+    and @sweep.x.denominator.value() == x.bottom
+    and @quantity == answer.quantity
+    and @digits == answer.digits
+    and @shows(answer.order, answer.units)
+}
+
 pub fn Run.new(
   x: Ratio,
   quantity: Quantity,
