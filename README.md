@@ -175,7 +175,7 @@ These checks have one gap. A run takes any order above the one that it started f
 |-|-|
 | `plan.negligible_order` | The starting order, which is worked out in floats, is finite and at most about 2⁴⁸ |
 | `roots.went_astray` | Each estimate of a zero is finite and positive, and its run starts above the order |
-| `band.members` | A count of zeros is never negative, or more than 2⁴⁰ |
+| `Pending.add` | A count of zeros is never negative, or more than 2⁴⁰ |
 | `Run.new` | The normalizing total isn't zero |
 | `sweep.raised` | A run isn't rescaled by more than 2⁶⁰ words in all |
 

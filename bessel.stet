@@ -30,7 +30,7 @@ pub type Order = fixed.Order
 pub type Count = fixed.Count
 pub type ZeroNumber = fixed.ZeroNumber
 pub type Mode = mode.Mode
-pub type TooWide = band.TooWide
+pub type TooWide = mode.TooWide
 pub type WrongWall = mode.WrongWall
 pub type InvalidPosition = heights.InvalidPosition
 
@@ -174,7 +174,7 @@ pub fn modes(
   // before any zero is looked for.
   claim if succeeds { result.size <= 1_000_000 }
   claim if fails TooWide(_) {
-    band.members(wall, lower, upper) failed _ and roots.zero never called
+    band.count_modes(wall, lower, upper) failed _ and roots.zero never called
   }
 
   // Each mode records the wall that it was listed for.

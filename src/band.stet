@@ -2,27 +2,17 @@
 //
 // Counting each order's zeros below both bounds says which ones lie between, so only those are
 // found, and no rounded zero is ever compared with a bound.
-import big { Integer, Nat }
+import big { Nat }
 import ./argument { Argument }
-import ./fixed { Digits, Fixed, Order, ZeroNumber }
+import ./fixed { Digits, Order }
 import ./mode {
-  Mode, Wall, has_found_zeros, has_wall, times_listed, vanishing_at, was_found_rising,
+  Mode, Pending, TooWide, Wall, has_found_zeros, has_wall, max_modes, times_listed, vanishing_at,
+  was_found_rising,
 }
 import ./plan { Plans }
 import ./settling { Attempts, GuardBits, NotSettled }
 import ./sweep { Ratio }
 import ./tally { Tallies }
-
-// The most modes that a band may hold.
-const max_modes = 1_000_000
-
-pub data TooWide {}
-
-pub TooWide is Shown {
-  fn text(self) -> Text {
-    "the band holds more than {max_modes.with_commas()} modes, which is the limit"
-  }
-}
 
 // Says whether the upper bound is 0 or less, or isn't above the lower one.
 pub spec fn is_empty(lower: Argument, upper: Argument) -> Bool {
@@ -39,9 +29,21 @@ pub spec fn has_counted_modes(
   lower: Argument,
   upper: Argument,
 ) -> Bool {
+  has_counted_from(0, listed, wall, lower, upper)
+}
+
+// Says the same of the orders from `lowest` up, and that the list has no lower one.
+spec fn has_counted_from(
+  lowest: Int,
+  listed: [Mode],
+  wall: Wall,
+  lower: Argument,
+  upper: Argument,
+) -> Bool {
   highest = upper.numerator.value() / upper.denominator.value()
-  (every order: Int { 0 <= order <= highest or has_numbers(listed, order, 0, 0) })
-    and every order in 0..highest + 1 { has_counted_order(listed, wall, lower, upper, order) }
+  (every order: Int {
+    lowest <= order <= highest or has_numbers(listed, order, 0, 0)
+  }) and every order in lowest..highest + 1 { has_counted_order(listed, wall, lower, upper, order) }
 }
 
 spec fn has_counted_order(
@@ -60,18 +62,20 @@ spec fn has_counted_order(
 }
 
 // Says whether over a million modes were counted between the bounds, at one order and those above
-// it. `higher` lists the ones above, once each.
+// it. `higher` holds the ones above, once each.
 spec fn counted_over_a_million(wall: Wall, lower: Argument, upper: Argument) -> Bool {
-  highest = upper.numerator.value() / upper.denominator.value()
-  last has_room(higher, more) returned false
-    and higher.size + more > 1_000_000
-    and last Tallies.read(at_upper, order) returned some(total)
-    and counts(at_upper, upper, wall, order, total)
-    and (any Tallies.read(at_lower, _) returned some(skipped) {
-      counts(at_lower, lower, wall, order, skipped) and more == total - skipped
-    })
-    and (every entry in higher { order < entry.order <= highest })
-    and every done in order + 1..highest + 1 { has_counted_order(higher, wall, lower, upper, done) }
+  any Pending.add(higher, order, skipped, last) failed _ {
+    higher.listed().size + last - skipped > 1_000_000
+      and has_counted_from(order + 1, higher.listed(), wall, lower, upper)
+      and was_counted(lower, wall, order, skipped)
+      and was_counted(upper, wall, order, last)
+  }
+}
+
+spec fn was_counted(bound: Argument, wall: Wall, order: Int, count: Int) -> Bool {
+  any Tallies.read(tallies, _) returned some(read) {
+    read == count and counts(tallies, bound, wall, order, count)
+  }
 }
 
 // Says whether both runs at this bound show this count at this order.
@@ -95,7 +99,7 @@ spec fn has_numbers(listed: [Mode], order: Int, skipped: Int, last: Int) -> Bool
 
 // Says whether the modes were counted this many times, and the runs never agreed on them all.
 pub spec fn gave_up_after(attempts: Int) -> Bool {
-  members.calls.size == attempts and every members returned listed { listed is none }
+  count_modes.calls.size == attempts and every count_modes returned listed { listed is none }
 }
 
 pub fn modes(
@@ -114,64 +118,38 @@ pub fn modes(
 
   if upper.numerator.sign() <= 0 or not is_below(lower, upper) { return [] }
 
-  var found = settling.settle(attempts, guard_bits => members(wall, lower, upper, guard_bits))
+  pending = settling.settle(attempts, guard_bits => count_modes(wall, lower, upper, guard_bits))
 
   // Modes near x are about 4 / x apart, so with this many digits only a few print alike.
   sorting_digits = max(digits, u64(highest_order(upper)).bit_width() / 3 + 2)
-  mode.find_and_sort(edit found, digits, sorting_digits, attempts)
-  found
+  pending.find_and_sort(digits, sorting_digits, attempts)
 }
 
-// Returns the band's modes with their zeros left blank, if two runs agree on each order's count at
-// each bound. It stops at the first order whose modes would take the list past the limit.
-fn members(wall: Wall, lower: Argument, upper: Argument, guard_bits: GuardBits) -> List<Mode>?
+// Returns which modes are in the band, if two runs agree on each order's count at each bound.
+fn count_modes(wall: Wall, lower: Argument, upper: Argument, guard_bits: GuardBits) -> Pending?
     fails TooWide {
   require not upper.numerator.negative
-  claim if succeeds and result is some(listed) { has_counted_modes(listed, wall, lower, upper) }
-  claim if succeeds and result is some(listed) {
-    listed.size <= max_modes and has_wall(listed, wall)
+  claim if succeeds and result is some(pending) {
+    pending.wall == wall and has_counted_modes(pending.listed(), wall, lower, upper)
   }
 
   claim if fails { counted_over_a_million(wall, lower, upper) }
 
   var at_lower = tallies_at(lower, wall, guard_bits)
   var at_upper = tallies_at(upper, wall, guard_bits)
-  var found = List<Mode>()
-  highest = highest_order(upper)
-  for order in reverse 0..highest + 1 {
-    // The list is never longer than the limit, even if the attempt doesn't go on to return it.
-    invariant found.size <= max_modes
+  var pending = Pending.new(wall)
+  for order in reverse 0..highest_order(upper) + 1 {
     invariant is_at(at_lower, lower, wall) and at_lower.can_read(order - 1)
     invariant is_at(at_upper, upper, wall) and at_upper.can_read(order - 1)
-    invariant every entry in found { order <= entry.order <= highest and entry.wall == wall }
-    invariant every done in order..highest + 1 {
-      has_counted_order(found, wall, lower, upper, done)
-    }
+    invariant pending.wall == wall and has_counted_from(order, pending.listed(), wall, lower, upper)
 
     skipped = try at_lower.read(order)
     last = try at_upper.read(order)
-    if not has_room(found, last - skipped) { fail TooWide {} }
-
-    spec before = found
-    for below in skipped..last {
-      invariant every entry in found { order <= entry.order <= highest and entry.wall == wall }
-      invariant has_numbers(found, order, skipped, below)
-      invariant every other: Int {
-        other == order or every n: Int {
-          times_listed(found, other, n) == times_listed(before, other, n)
-        }
-      }
-
-      number = ZeroNumber.of(below + 1) else panic("a zero's number is from 1 to the zero itself")
-      zero = Fixed { units: Integer.from_int(0), digits: 0 }
-      found.push(Mode { order, number, zero, wall })
-    }
+    pending.add(order, skipped, last)
   }
 
-  found
+  pending
 }
-
-fn has_room(found: [Mode], more: Int) -> Bool { more <= max_modes - found.size }
 
 // No mode is below 1, so a smaller bound is counted at 1. The recurrence divides by x, and at a
 // tiny one, order 0's slope would seem too near its zero at 0.

@@ -1,4 +1,5 @@
-// The modes of a pipe, and how to put them in the order of their true zeros.
+// The modes of a pipe, and how to gather them, find their zeros and put them in order.
+import big { Integer }
 import sorted
 import ./fixed { Digits, Fixed, Order, ZeroNumber }
 import ./roots { is_found_zero }
@@ -6,6 +7,9 @@ import ./run { Quantity }
 import ./settling { Attempts, NotSettled }
 
 part proofs/mode
+
+// The most modes that a band may hold.
+pub const max_modes = 1_000_000
 
 // A soft wall's modes are the zeros of the values, and a rigid wall's are the zeros of the slopes.
 pub type Wall = soft | rigid
@@ -34,6 +38,57 @@ pub data WrongWall { listed: Wall }
 pub WrongWall is Shown {
   fn text(self) -> Text {
     "the wall is wrong, as the mode was listed for a {@listed.name} one"
+  }
+}
+
+pub data TooWide {}
+
+pub TooWide is Shown {
+  fn text(self) -> Text {
+    "the band holds more than {max_modes.with_commas()} modes, which is the limit"
+  }
+}
+
+// A band's modes, by order and number. No zero is looked for until they've all been counted, since
+// the band may yet be too wide, or need counting again.
+//
+// They wait in the very list that the caller will get, as a call may keep only a few values beyond
+// its output. So each has a blank for its zero, which stays private: the only way to get the list
+// is `find_and_sort`, which fills them in.
+pub type Pending { pub readonly wall: Wall, modes: List<Mode> }
+  claim @modes.size <= max_modes and has_wall(@modes, @wall)
+
+pub spec fn Pending.listed(self) -> [Mode] { @modes }
+
+pub fn Pending.new(wall: Wall) -> Pending { Pending { wall, modes: [] } }
+
+pub fn Pending.size(self) -> Size { @modes.size }
+
+// Adds an order's modes after number `skipped` and up to `last`, unless they'd go over the limit.
+pub fn Pending.add(edit self, order: Order, skipped: Int, last: Int) fails TooWide {
+  claim fails == ((old @modes).size + last - skipped > max_modes)
+  claim @wall == old @wall and (succeeds or @modes == old @modes)
+  claim if succeeds { has_added(@modes, old @modes, order, skipped, last) }
+
+  if last - skipped > max_modes - @modes.size { fail TooWide {} }
+
+  for below in skipped..last {
+    invariant has_added(@modes, old @modes, order, skipped, below)
+
+    number = ZeroNumber.of(below + 1) else panic("a zero's number is from 1 to the zero itself")
+    blank = Fixed { units: Integer.from_int(0), digits: 0 }
+    @modes.push(Mode { order, number, zero: blank, wall: @wall })
+  }
+}
+
+// Says whether a list has gained an order's modes after `skipped` and up to `last`, once each, and
+// has gained or lost no other.
+spec fn has_added(now: [Mode], before: [Mode], order: Int, skipped: Int, last: Int) -> Bool {
+  every other: Int {
+    every number: Int {
+      times_listed(now, other, number)
+        == times_listed(before, other, number) + Int(other == order and skipped < number <= last)
+    }
   }
 }
 
@@ -98,25 +153,30 @@ spec fn is_rising(modes: [Mode]) -> Bool {
   every i in 1..modes.size { is_below(modes[i - 1], modes[i]) }
 }
 
-// Gives each mode its zero to `digits`, and puts them in the order of their true zeros. They're
-// sorted with `sorting_digits`, which is faster the fewer of them then print alike.
-pub fn find_and_sort(edit modes: [Mode], digits: Digits, sorting_digits: Digits, attempts: Attempts)
-    fails NotSettled {
+// Returns the modes with their zeros to `digits`, in the order of their true zeros. They're sorted
+// with `sorting_digits`, which is faster the fewer of them then print alike.
+pub fn Pending.find_and_sort(
+  take self,
+  digits: Digits,
+  sorting_digits: Digits,
+  attempts: Attempts,
+) -> List<Mode> fails NotSettled {
   require digits <= sorting_digits
-  claim if succeeds { has_same_modes(modes, old modes) }
-  claim every wall: Wall {
-    if succeeds and has_wall(old modes, wall) { has_wall(modes, wall) }
+  claim if succeeds {
+    has_same_modes(result, old @modes) and result.size == (old @modes).size
   }
 
-  claim if succeeds { has_found_zeros(modes, digits) }
-  claim if succeeds { was_found_rising(modes) }
+  claim if succeeds { has_wall(result, old @wall) }
+  claim if succeeds { has_found_zeros(result, digits) }
+  claim if succeeds { was_found_rising(result) }
 
+  var modes = take @modes
   find_zeros(edit modes, sorting_digits, attempts)
   spec unsorted = modes
   sort(edit modes, attempts)
   spec rising = modes
   proof {
-    places_keep_modes(unsorted, old modes)
+    places_keep_modes(unsorted, old @modes)
     sorting_keeps_modes(rising, unsorted)
   }
 
@@ -126,6 +186,7 @@ pub fn find_and_sort(edit modes: [Mode], digits: Digits, sorting_digits: Digits,
   // Rounding a rounded zero again could give the wrong digit.
   if digits < sorting_digits { find_zeros(edit modes, digits, attempts) }
   proof places_keep_modes(modes, rising)
+  modes
 }
 
 // Works out a mode's zero afresh, whatever digits it has now.

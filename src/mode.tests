@@ -1,8 +1,7 @@
-import big { Integer }
-
 fn found(labels: [(Order, ZeroNumber)], wall: Wall, digits: Digits) -> List<Mode> {
-  blank = Fixed { units: Integer.from_int(0), digits: 0 }
-  var modes = labels.map(((order, number)) => Mode { order, number, zero: blank, wall })
+  var pending = Pending.new(wall)
+  for (order, number) in labels { pending.add(order, number - 1, number) }
+  var modes = take pending.modes
   find_zeros(edit modes, digits, 8)
   modes
 }
