@@ -14,6 +14,9 @@ import ./settling { Attempts, GuardBits, NotSettled }
 import ./sweep { Ratio }
 import ./tally { Tallies }
 
+// With these, under one mode in a hundred is tied with a neighbor, and has to be found again.
+const spare_sorting_digits = 2
+
 // Says whether the upper bound is 0 or less, or isn't above the lower one.
 pub spec fn is_empty(lower: Argument, upper: Argument) -> Bool {
   upper.numerator.value() <= 0
@@ -119,10 +122,13 @@ pub fn modes(
   if upper.numerator.sign() <= 0 or not is_below(lower, upper) { return [] }
 
   pending = settling.settle(attempts, guard_bits => count_modes(wall, lower, upper, guard_bits))
+  pending.find_and_sort(digits, max(digits, digits_to_sort(upper)), attempts)
+}
 
-  // Modes near x are about 4 / x apart, so with this many digits only a few print alike.
-  sorting_digits = max(digits, u64(highest_order(upper)).bit_width() / 3 + 2)
-  pending.find_and_sort(digits, sorting_digits, attempts)
+// Returns enough digits that only a few modes below a bound print alike. Modes near x are about
+// 4 / x apart, so that takes as many as x has, and each spare one leaves a tenth as many ties.
+fn digits_to_sort(upper: Argument) -> Digits {
+  plan.digits_for(u64(highest_order(upper)).bit_width()) + spare_sorting_digits
 }
 
 // Returns which modes are in the band, if two runs agree on each order's count at each bound.

@@ -2,6 +2,7 @@
 import big { Integer }
 import sorted
 import ./fixed { Digits, Fixed, Order, ZeroNumber }
+import ./plan
 import ./roots { is_found_zero }
 import ./run { Quantity }
 import ./settling { Attempts, NotSettled }
@@ -241,7 +242,8 @@ fn is_lower(a: Mode, b: Mode, attempts: Attempts) -> Bool fails NotSettled {
   if rounds_lower(a.zero, b.zero) is some(answer) { return answer }
 
   settling.settle(attempts, guard_bits => {
-    digits = guard_bits / 3
+    // Each attempt tells apart zeros about as close as that attempt at a bound would.
+    digits = plan.digits_for(guard_bits)
     rounds_lower(a.find_zero(digits, attempts), b.find_zero(digits, attempts))
   })
 }

@@ -62,6 +62,10 @@ pub fn Plan.new(x: Ratio, goal: Goal, digits: Digits, guard_bits: Size) -> Plan 
 // Returns enough bits to hold this many decimal digits. log2(10) is just under 3.322.
 pub fn bits_for(digits: Digits) -> Size { (digits * 3322).ceil_div(1000) }
 
+// Returns about as many decimal digits as these bits hold, where it does no harm to be a little
+// out. It takes log2(10) to be 3.
+pub fn digits_for(bits: Size) -> Size { bits / 3 }
+
 // Returns an order above x from which every J is below 2^-bits.
 //
 // By Kapteyn's inequality, -ln J_n(x) is at least n acosh(n / x) - sqrt(n² - x²). That rises and is

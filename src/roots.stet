@@ -12,7 +12,10 @@ import ./settling { Attempts, GuardBits, NotSettled }
 import ./sweep { Ratio, Sweep }
 import ./words
 
-// Each correction triples the correct bits, so this many are never needed.
+// A correction multiplies an estimate's good bits by this, as `Estimate.corrected` explains.
+const gain = 3
+
+// With that gain, this many are never needed.
 const max_corrections = 64
 
 type Point = Int where 1 <= it <= limit
@@ -152,8 +155,9 @@ spec fn Estimates.have_nearest(self, digits: Int, units: Int) -> Bool {
 }
 
 // Returns how many good bits an estimate needs, for the coarse run's one correction to be enough.
+// The 4 more are a margin, as the gain is only approximate.
 fn rough_bits(digits: Digits, guard_bits: GuardBits) -> Size {
-  (plan.bits_for(digits) + guard_bits) / 3 + 4
+  (plan.bits_for(digits) + guard_bits) / gain + 4
 }
 
 fn first_guess(quantity: Quantity, order: Order, index: Size) -> Estimate {
@@ -199,10 +203,10 @@ fn approach(quantity: Quantity, order: Order, start: Estimate, wanted_bits: Size
 
   var x = start, good_bits = 0
   for _ in 0..max_corrections {
-    bits = min(max(3 * good_bits, 48), wanted_bits)
+    bits = min(max(gain * good_bits, 48), wanted_bits)
     (corrected, unmoved_bits) = correct(quantity, order, x, Plan.new(x.ratio(), :ratio, 0, bits))
     x = corrected
-    good_bits = min(3 * unmoved_bits, bits)
+    good_bits = min(gain * unmoved_bits, bits)
     if good_bits >= wanted_bits { break }
   }
 
