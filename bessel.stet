@@ -12,7 +12,7 @@ must only panic explicitly
 import big
 import ./src/argument
 import ./src/band { has_counted_modes }
-import ./src/fixed { has_shape }
+import ./src/fixed { has_size_and_digits }
 import ./src/heights { is_found_height, is_in_pipe }
 import ./src/mode { has_found_zeros, has_wall, was_found_rising }
 import ./src/orders { Request, gave_up_after, is_found_at, mirrored }
@@ -48,7 +48,7 @@ pub fn values(
   first: Order = 0,
   attempts: Attempts = default_attempts,
 ) -> List<Fixed> fails NotSettled {
-  claim if succeeds { has_shape(result, count, digits) }
+  claim if succeeds { has_size_and_digits(result, count, digits) }
   claim terminates
 
   // At zero, order zero is exactly one and every higher order is exactly zero.
@@ -78,7 +78,7 @@ pub fn slopes(
   first: Order = 0,
   attempts: Attempts = default_attempts,
 ) -> List<Fixed> fails NotSettled {
-  claim if succeeds { has_shape(result, count, digits) }
+  claim if succeeds { has_size_and_digits(result, count, digits) }
   claim terminates
 
   // At zero, order one has a slope of a half, rounded down, and the others have none.
@@ -110,7 +110,7 @@ pub fn zeros(
   first: ZeroNumber = 1,
   attempts: Attempts = default_attempts,
 ) -> List<Fixed> fails NotSettled {
-  claim if succeeds { has_shape(result, count, digits) }
+  claim if succeeds { has_size_and_digits(result, count, digits) }
   claim terminates
 
   // Each is what two different runs gave at this order, in the search for the zero of its number.
@@ -134,7 +134,7 @@ pub fn slope_zeros(
   first: ZeroNumber = 1,
   attempts: Attempts = default_attempts,
 ) -> List<Fixed> fails NotSettled {
-  claim if succeeds { has_shape(result, count, digits) }
+  claim if succeeds { has_size_and_digits(result, count, digits) }
   claim terminates
 
   // Each is what two different runs gave at this order, in the search for the zero of its number.
@@ -188,11 +188,11 @@ pub fn modes(
 
   // It only fails to settle when the counts, a zero or a pair's order has used up the attempts.
   claim if fails NotSettled(_) {
-    band.gave_up_after(attempts) or roots.zero failed _ or mode.is_lower failed _
+    band.gave_up_after(attempts) or roots.zero failed _ or mode.true_zero_is_lower failed _
   }
 
   claim before roots.zero(_, _, _, _, allowed) { allowed == attempts }
-  claim before mode.is_lower(_, _, allowed) { allowed == attempts }
+  claim before mode.true_zero_is_lower(_, _, allowed) { allowed == attempts }
 
   band.modes(wall, lower, upper, digits, attempts)
 }
@@ -207,7 +207,7 @@ pub fn shape(
   digits: Digits,
   attempts: Attempts = default_attempts,
 ) -> List<Fixed> fails WrongWall | InvalidPosition | NotSettled {
-  claim if succeeds { has_shape(result, positions.size, digits) }
+  claim if succeeds { has_size_and_digits(result, positions.size, digits) }
   claim terminates
 
   // It's refused just when the wall isn't the mode's, or else a position is outside the pipe.

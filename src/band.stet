@@ -119,7 +119,7 @@ pub fn modes(
   claim if succeeds { has_found_zeros(result, digits) }
   claim if succeeds { was_found_rising(result) }
 
-  if upper.numerator.sign() <= 0 or not is_below(lower, upper) { return [] }
+  if upper.numerator.sign() <= 0 or not has_width(lower, upper) { return [] }
 
   pending = settling.settle(attempts, guard_bits => count_modes(wall, lower, upper, guard_bits))
   pending.find_and_sort(digits, max(digits, digits_to_sort(upper)), attempts)
@@ -177,7 +177,8 @@ fn highest_order(bound: Argument) -> Order {
   Int(whole.to_u64() else never)
 }
 
-fn is_below(a: Argument, b: Argument) -> Bool {
-  a.numerator.mul(b.denominator.to_integer()).compare(b.numerator.mul(a.denominator.to_integer()))
-    < 0
+// Says whether the upper bound is above the lower one.
+fn has_width(lower: Argument, upper: Argument) -> Bool {
+  scaled_lower = lower.numerator.mul(upper.denominator.to_integer())
+  scaled_lower.compare(upper.numerator.mul(lower.denominator.to_integer())) < 0
 }

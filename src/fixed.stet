@@ -39,6 +39,6 @@ pub fn power_of_ten(exponent: Size) -> Integer {
 }
 
 // Says whether there are `count` numbers, each with this many decimal places.
-pub spec fn has_shape(numbers: [Fixed], count: Int, digits: Int) -> Bool {
+pub spec fn has_size_and_digits(numbers: [Fixed], count: Int, digits: Int) -> Bool {
   numbers.size == count and every number in numbers { number.digits == digits }
 }

@@ -2,20 +2,20 @@
 import math { pi }
 import ./run { Quantity }
 
-// Returns a guess at the `index`th positive zero of J_order or its slope, counting from 1. It's off
+// Returns a guess at a positive zero of J_order or its slope, by its number from 1. It's off
 // by less than a fiftieth of the gap to the next zero, or a tenth for a slope, which is what keeps
 // any from being skipped or repeated.
 //
 // With x² = order² + w², Debye's approximation has J swing like cos(phase - pi/4), where the phase
 // is w - order atan(w / order).
-pub fn zero(quantity: Quantity, order: Size, index: Size) -> F64 {
-  require index >= 1
+pub fn zero(quantity: Quantity, order: Size, number: Size) -> F64 {
+  require number >= 1
 
   n = F64(order)
   half_turns = match quantity {
-    :value => F64(index) - 0.25
+    :value => F64(number) - 0.25
     // Order 0 has its first peak at zero itself, which isn't counted.
-    :slope => if order == 0 { F64(index) + 0.25 } else { F64(index) - 0.75 }
+    :slope => if order == 0 { F64(number) + 0.25 } else { F64(number) - 0.75 }
   }
 
   phase = half_turns * pi

@@ -5,7 +5,7 @@
 // steeper than 1, so an estimate's error moves the height by no more than that error.
 import big { Integer }
 import ./argument { Argument }
-import ./fixed { Digits, Fixed, Order, has_shape }
+import ./fixed { Digits, Fixed, Order, has_size_and_digits }
 import ./mode { Mode, vanishing_at }
 import ./orders
 import ./plan { Plans }
@@ -15,7 +15,7 @@ import ./run { Answer, Run, two_runs_gave }
 import ./settling { Attempts, GuardBits, NotSettled }
 import ./sweep { Ratio }
 
-// The position at this index of the caller's list is below 0 or above 1.
+// The position at this index of the caller's list is below 0 or above 1. An index counts from 0.
 pub data InvalidPosition { index: Size }
 
 pub InvalidPosition is Shown {
@@ -80,7 +80,7 @@ pub fn evaluate(
   attempts: Attempts,
 ) -> List<Fixed> fails InvalidPosition | NotSettled {
   claim (fails InvalidPosition(_)) == any position in positions { not is_in_pipe(position) }
-  claim if succeeds { has_shape(result, positions.size, digits) }
+  claim if succeeds { has_size_and_digits(result, positions.size, digits) }
   claim if succeeds {
     every i, position in positions { is_height(mode, position, digits, result[i].units.value()) }
   }
@@ -93,7 +93,7 @@ pub fn evaluate(
   var zeros = Map<GuardBits, Estimates>()
   var heights = List<Fixed>()
   for at, position in positions {
-    invariant are_estimates(zeros, mode, digits) and has_shape(heights, at, digits)
+    invariant are_estimates(zeros, mode, digits) and has_size_and_digits(heights, at, digits)
     invariant every i in 0..at {
       is_height(mode, positions[i], digits, heights[i].units.value())
     }

@@ -146,12 +146,12 @@ pub spec fn was_found_rising(modes: [Mode]) -> Bool {
 }
 
 // Says whether a's zero is less than b's, as they stand or as they were found again.
-spec fn is_below(a: Mode, b: Mode) -> Bool {
+spec fn is_known_lower(a: Mode, b: Mode) -> Bool {
   a.zero.units.value() < b.zero.units.value() or was_found_lower(a, b)
 }
 
-spec fn is_rising(modes: [Mode]) -> Bool {
-  every i in 1..modes.size { is_below(modes[i - 1], modes[i]) }
+spec fn is_known_rising(modes: [Mode]) -> Bool {
+  every i in 1..modes.size { is_known_lower(modes[i - 1], modes[i]) }
 }
 
 // Returns the modes with their zeros to `digits`, in the order of their true zeros. They're sorted
@@ -211,17 +211,17 @@ fn find_zeros(edit modes: [Mode], digits: Digits, attempts: Attempts) fails NotS
 // many of them print alike. It works in place, so that nothing is kept beyond the output.
 fn sort(edit modes: [Mode], attempts: Attempts) fails NotSettled {
   claim is_permutation(modes, old modes)
-  claim if succeeds { is_rising(modes) }
+  claim if succeeds { is_known_rising(modes) }
 
   sorted.sort_unstable(edit modes, (a, b) => a.zero.units.compare(b.zero.units) < 0)
   for next in 1..modes.size {
-    invariant is_permutation(modes, old modes) and is_rising(modes[..min(next, modes.size)])
+    invariant is_permutation(modes, old modes) and is_known_rising(modes[..min(next, modes.size)])
 
     var at = next
-    while at > 0 and not is_lower(modes[at - 1], modes[at], attempts) {
+    while at > 0 and not true_zero_is_lower(modes[at - 1], modes[at], attempts) {
       invariant 0 <= at <= next and is_permutation(modes, old modes)
-      invariant every i in 1..next + 1 { i == at or is_below(modes[i - 1], modes[i]) }
-      invariant at == 0 or at == next or is_below(modes[at - 1], modes[at + 1])
+      invariant every i in 1..next + 1 { i == at or is_known_lower(modes[i - 1], modes[i]) }
+      invariant at == 0 or at == next or is_known_lower(modes[at - 1], modes[at + 1])
 
       modes.swap(at - 1, at)
       at -= 1
@@ -231,26 +231,26 @@ fn sort(edit modes: [Mode], attempts: Attempts) fails NotSettled {
 
 // Says whether a's true zero is below b's. No two modes of a wall share one, so enough digits
 // always tell them apart.
-fn is_lower(a: Mode, b: Mode, attempts: Attempts) -> Bool fails NotSettled {
+fn true_zero_is_lower(a: Mode, b: Mode, attempts: Attempts) -> Bool fails NotSettled {
   claim if succeeds {
-    if result { is_below(a, b) } else { is_below(b, a) }
+    if result { is_known_lower(a, b) } else { is_known_lower(b, a) }
   }
 
   // It only gives up once it has found both zeros again at each attempt, or one doesn't settle.
   claim if fails { roots.zero failed _ or roots.zero.calls.size == 2 * attempts }
 
-  if rounds_lower(a.zero, b.zero) is some(answer) { return answer }
+  if rounded_zero_is_lower(a.zero, b.zero) is some(answer) { return answer }
 
   settling.settle(attempts, guard_bits => {
     // Each attempt tells apart zeros about as close as that attempt at a bound would.
     digits = plan.digits_for(guard_bits)
-    rounds_lower(a.find_zero(digits, attempts), b.find_zero(digits, attempts))
+    rounded_zero_is_lower(a.find_zero(digits, attempts), b.find_zero(digits, attempts))
   })
 }
 
 // Compares two zeros with the same digits, or returns none if they print alike. Rounding can make
 // two numbers equal, but never reverses them.
-fn rounds_lower(a: Fixed, b: Fixed) -> Bool? {
+fn rounded_zero_is_lower(a: Fixed, b: Fixed) -> Bool? {
   side = a.units.compare(b.units)
   if side == 0 { none } else { side < 0 }
 }

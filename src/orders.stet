@@ -1,7 +1,7 @@
 // Works out a run of consecutive orders at one argument.
 import big { Integer }
 import ./argument { Argument }
-import ./fixed { Count, Digits, Fixed, Order, has_shape, power_of_ten }
+import ./fixed { Count, Digits, Fixed, Order, has_size_and_digits, power_of_ten }
 import ./plan { Plans }
 import ./rounding { Fraction }
 import ./run { Answer, Quantity, Run, two_runs_gave }
@@ -40,7 +40,7 @@ pub spec fn gave_up_after(attempts: Int) -> Bool {
 }
 
 pub fn evaluate(x: Argument, request: Request, attempts: Attempts) -> List<Fixed> fails NotSettled {
-  claim if succeeds { has_shape(result, request.count, request.digits) }
+  claim if succeeds { has_size_and_digits(result, request.count, request.digits) }
   claim if x.numerator.value() == 0 {
     succeeds and every i in 0..request.count {
       result[i].units == units_at_zero(request.quantity, request.first + i, request.digits)
@@ -110,7 +110,7 @@ fn reflect(edit numbers: [Fixed], request: Request) {
 // has to store its own.
 fn compare_runs(x: Argument, request: Request, plans: Plans) -> List<Fixed>? {
   require not x.numerator.is_zero(), request.count > 0
-  claim if result is some(numbers) { has_shape(numbers, request.count, request.digits) }
+  claim if result is some(numbers) { has_size_and_digits(numbers, request.count, request.digits) }
 
   claim if result is some(numbers) {
     every i in 0..request.count {

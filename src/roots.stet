@@ -3,7 +3,7 @@
 // There's one search, and `estimates` is one attempt at it. `zero` rounds what that finds, and a
 // mode's heights use it unrounded.
 import big { Integer, Nat }
-import ./fixed { Count, Digits, Fixed, Order, ZeroNumber, has_shape, limit, power_of_ten }
+import ./fixed { Count, Digits, Fixed, Order, ZeroNumber, has_size_and_digits, limit, power_of_ten }
 import ./guess
 import ./plan { Plan, Plans }
 import ./rounding { Fraction }
@@ -27,17 +27,17 @@ pub data Estimate { scaled: Integer, point: Point }
 // One zero, as a coarse run and a fine run each found it, and the plans that they ran to.
 pub data Estimates { coarse: Estimate, fine: Estimate, plans: Plans }
 
-// Says whether the search for the `index`th zero of this order returned this one, from two runs.
+// Says whether the search for the zero of this order and number returned this one, from two runs.
 pub spec fn is_found_zero(
   quantity: Quantity,
   order: Int,
-  index: Int,
+  number: Int,
   digits: Int,
-  number: Fixed,
+  rounded: Fixed,
 ) -> Bool {
-  two_runs_found(quantity, order, digits, number.units.value())
+  two_runs_found(quantity, order, digits, rounded.units.value())
     and any zero(of, at, asked, _, _) returned found {
-      of == quantity and at == order and asked == index and found == number
+      of == quantity and at == order and asked == number and found == rounded
     }
 }
 
@@ -74,36 +74,36 @@ pub fn zeros(
   digits: Digits,
   attempts: Attempts,
 ) -> List<Fixed> fails NotSettled {
-  claim if succeeds { has_shape(result, count, digits) }
+  claim if succeeds { has_size_and_digits(result, count, digits) }
   claim if succeeds {
     every i in 0..count { is_found_zero(quantity, order, first + i, digits, result[i]) }
   }
 
   var found = List<Fixed>()
-  for index in first..first + count {
-    invariant found.size == index - first
+  for number in first..first + count {
+    invariant found.size == number - first
 
-    found.push(zero(quantity, order, index, digits, attempts))
+    found.push(zero(quantity, order, number, digits, attempts))
   }
 
   found
 }
 
-// Returns the `index`th positive zero of J_order or its slope, counting from 1.
+// Returns a positive zero of J_order or its slope. They're numbered from 1 in rising order.
 pub fn zero(
   quantity: Quantity,
   order: Order,
-  index: Size,
+  number: Size,
   digits: Digits,
   attempts: Attempts,
 ) -> Fixed fails NotSettled {
-  require index >= 1
+  require number >= 1
   claim if succeeds {
     result.digits == digits and two_runs_found(quantity, order, digits, result.units.value())
   }
 
   // Each attempt looks for this zero, and no other.
-  claim before estimates(of, at, asked, _, _) { of == quantity and at == order and asked == index }
+  claim before estimates(of, at, asked, _, _) { of == quantity and at == order and asked == number }
 
   claim if fails {
     Estimates.agreed.calls.size == attempts
@@ -111,33 +111,33 @@ pub fn zero(
   }
 
   units = settling.settle(attempts, guard_bits => {
-    estimates(quantity, order, index, digits, guard_bits).agreed(digits)
+    estimates(quantity, order, number, digits, guard_bits).agreed(digits)
   })
 
   Fixed { units, digits }
 }
 
-// Returns what one attempt's two runs find for the `index`th zero, before they're rounded or
+// Returns what one attempt's two runs find for the zero of this number, before they're rounded or
 // compared. Each is meant to be right to its run's guard bits beyond `digits`.
 pub fn estimates(
   quantity: Quantity,
   order: Order,
-  index: Size,
+  number: Size,
   digits: Digits,
   guard_bits: GuardBits,
 ) -> Estimates {
-  require index >= 1
+  require number >= 1
   claim two_runs_estimated(quantity, order, result)
 
   // The runs correct what came of the guess at this zero, and no other.
   claim before approach(of, at, start, _) {
-    of == quantity and at == order and start == first_guess(quantity, order, index)
+    of == quantity and at == order and start == first_guess(quantity, order, number)
   }
 
   claim before correct_twice(_, _, rough, _) { last approach returned found and found == rough }
   claim last correct_twice returned found and found == result
 
-  start = first_guess(quantity, order, index)
+  start = first_guess(quantity, order, number)
   rough = approach(quantity, order, start, rough_bits(digits, guard_bits))
   correct_twice(quantity, order, rough, Plans.new(rough.ratio(), :ratio, digits, guard_bits))
 }
@@ -160,11 +160,11 @@ fn rough_bits(digits: Digits, guard_bits: GuardBits) -> Size {
   (plan.bits_for(digits) + guard_bits) / gain + 4
 }
 
-fn first_guess(quantity: Quantity, order: Order, index: Size) -> Estimate {
-  require index >= 1
+fn first_guess(quantity: Quantity, order: Order, number: Size) -> Estimate {
+  require number >= 1
 
   Estimate.new(
-    Integer.from_float(guess.zero(quantity, order, index).ldexp(64)) else went_astray(),
+    Integer.from_float(guess.zero(quantity, order, number).ldexp(64)) else went_astray(),
     1,
   )
 }

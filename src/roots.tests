@@ -48,10 +48,10 @@ type Scale = Int where 0 <= it <= 40
 // These sweeps could take hours, so this stops at what the panics assume of their floats.
 test "every zero that can be asked for has a guess, and a plan that starts above its order" (
   order_scale: Scale,
-  index_scale: Scale,
+  number_scale: Scale,
   digits_scale: Scale,
 ) {
-  (order, index) = (1 << order_scale, (1 << index_scale) * each(1, 2))
-  x = first_guess(each(Quantity.all), order, index).ratio()
+  (order, number) = (1 << order_scale, (1 << number_scale) * each(1, 2))
+  x = first_guess(each(Quantity.all), order, number).ratio()
   expect Plans.new(x, :ratio, 1 << digits_scale, each(32, 1 << 36)).coarse.start_order > order
 }

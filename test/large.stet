@@ -5,24 +5,24 @@ import big { Integer }
 
 const cases: Str = embed "reference/cases.txt"
 
-fn number(text: Str) -> Int { text.to_int() else panic("cases.txt has a bad number") }
+fn parse_int(text: Str) -> Int { text.to_int() else panic("cases.txt has a bad number") }
 
 // The mode is written as "ORDER,NUMBER". Its listed zero isn't read, so it's left blank.
 fn height(wall: Wall, name: Str, position: Str, digits: Size) -> List<Fixed> {
-  [order, index] = name.split(',').map(number) else panic("cases.txt has a bad mode")
+  [order, number] = name.split(',').map(parse_int) else panic("cases.txt has a bad mode")
   zero = Fixed { units: Integer.from_int(0), digits: 0 }
-  mode = bessel.Mode { order, number: index, zero, wall }
+  mode = bessel.Mode { order, number, zero, wall }
   bessel.shape(mode, wall, [Argument.parse(position)], digits)
 }
 
 fn matches_reference(line: Str) -> Bool {
   [kind, first, second, places, units] = line.words().list() else panic("cases.txt has a bad line")
-  digits = number(places)
+  digits = parse_int(places)
   found = match kind {
-    "value" => bessel.values(Argument.parse(first), 1, digits, first: number(second))
-    "slope" => bessel.slopes(Argument.parse(first), 1, digits, first: number(second))
-    "zero" => bessel.zeros(number(first), 1, digits, first: number(second))
-    "slope_zero" => bessel.slope_zeros(number(first), 1, digits, first: number(second))
+    "value" => bessel.values(Argument.parse(first), 1, digits, first: parse_int(second))
+    "slope" => bessel.slopes(Argument.parse(first), 1, digits, first: parse_int(second))
+    "zero" => bessel.zeros(parse_int(first), 1, digits, first: parse_int(second))
+    "slope_zero" => bessel.slope_zeros(parse_int(first), 1, digits, first: parse_int(second))
     "soft" => height(:soft, first, second, digits)
     "rigid" => height(:rigid, first, second, digits)
     else => panic("cases.txt has a bad kind")
@@ -54,15 +54,15 @@ fn gaps_shrink(zeros: [Fixed]) -> Bool {
 }
 
 // By Sturm's theorem, J_n has as many zeros below x as J_n(x), J_n+1(x), … has changes of sign.
-fn has_its_number(order: Size, index: Size) -> Bool {
-  x = number("{bessel.zeros(order, 1, 0, first: index)[0]}") + 1
+fn has_its_number(order: Size, number: Size) -> Bool {
+  x = parse_int("{bessel.zeros(order, 1, 0, first: number)[0]}") + 1
   values = bessel.values(Argument.from_int(x), x - order + 1, 20, first: order)
   var changes = 0
   for i in 1..values.size {
     changes += Int(values[i].units.negative != values[i - 1].units.negative)
   }
 
-  changes == index
+  changes == number
 }
 
 // A band's modes are chosen by counting, and their zeros are found from guesses. If either had the
@@ -90,8 +90,8 @@ fn is_whole_band(wall: Wall, upper: Int) -> Bool {
 }
 
 // A band around one zero has that mode, and nothing that lies outside it.
-fn is_found_in_band(order: Size, index: Size) -> Bool {
-  zero = bessel.slope_zeros(order, 1, 9, first: index)[0]
+fn is_found_in_band(order: Size, number: Size) -> Bool {
+  zero = bessel.slope_zeros(order, 1, 9, first: number)[0]
   (lower, upper) = (zero.units.sub_int(5_000), zero.units.add_int(5_000))
   modes = bessel.modes(
     :rigid,
@@ -100,15 +100,15 @@ fn is_found_in_band(order: Size, index: Size) -> Bool {
     lower: Argument.from_fixed(Fixed { ..zero, units: lower }),
   )
 
-  modes.has(bessel.Mode { order, number: index, zero, wall: :rigid })
+  modes.has(bessel.Mode { order, number, zero, wall: :rigid })
     and modes.all(mode => lower.compare(mode.zero.units) <= 0 <= upper.compare(mode.zero.units))
 }
 
 // Between the center and the wall, a soft wall's mode crosses zero once for each lower mode of its
 // order.
-fn has_its_rings(order: Size, index: Size, steps: Size) -> Bool {
-  zero = bessel.zeros(order, 1, 0, first: index)[0]
-  mode = bessel.Mode { order, number: index, zero, wall: :soft }
+fn has_its_rings(order: Size, number: Size, steps: Size) -> Bool {
+  zero = bessel.zeros(order, 1, 0, first: number)[0]
+  mode = bessel.Mode { order, number, zero, wall: :soft }
   positions = List.filled_by(steps + 1, step => {
     Argument.from_ratio(Integer.from_int(step), Integer.from_int(steps))
   })
@@ -119,7 +119,7 @@ fn has_its_rings(order: Size, index: Size, steps: Size) -> Bool {
     changes += Int(heights[i].units.negative != heights[i - 1].units.negative)
   }
 
-  changes == index - 1 and heights[steps].units.is_zero()
+  changes == number - 1 and heights[steps].units.is_zero()
 }
 
 fn report(name: Str, has_passed: Bool) -> Size {

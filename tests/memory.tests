@@ -5,16 +5,16 @@ import tasks { Limits, StopReport }
 
 type Call = values | slopes | zeros | slope_zeros | shape
 
-// Returns three numbers, from a recurrence that starts above the order `height`.
-fn Call.make(self, height: Size, digits: Size, fraction: Str = "") -> List<Fixed> {
-  x = Argument.parse("{height}.{fraction}")
+// Returns three numbers, from a recurrence that starts above the order `whole`.
+fn Call.make(self, whole: Size, digits: Size, fraction: Str = "") -> List<Fixed> {
+  x = Argument.parse("{whole}.{fraction}")
   match self {
     :values => bessel.values(x, 3, digits)
-    :slopes => bessel.slopes(x, 3, digits, first: height / 2)
-    :zeros => bessel.zeros(0, 3, digits, first: height / 3)
-    :slope_zeros => bessel.slope_zeros(0, 3, digits, first: height / 3)
+    :slopes => bessel.slopes(x, 3, digits, first: whole / 2)
+    :zeros => bessel.zeros(0, 3, digits, first: whole / 3)
+    :slope_zeros => bessel.slope_zeros(0, 3, digits, first: whole / 3)
     :shape => {
-      mode = Mode { order: 0, number: height / 3, zero: Call.zeros.make(height, 0)[0], wall: :soft }
+      mode = Mode { order: 0, number: whole / 3, zero: Call.zeros.make(whole, 0)[0], wall: :soft }
       positions = ["0.5", "0.9{fraction}", "1"].map(text => Argument.parse(text))
       bessel.shape(mode, :soft, positions, digits)
     }
@@ -53,9 +53,9 @@ test "at everyday precisions, a hundred times the steps ask the heap for little 
 }
 
 // Returns the few modes just above a whole number.
-fn narrow_band(wall: Wall, height: Size) -> List<Mode> {
-  upper = Argument.from_float(F64(height) + 20.0 / F64(height))
-  bessel.modes(wall, upper, 3, lower: Argument.from_int(height))
+fn narrow_band(wall: Wall, whole: Size) -> List<Mode> {
+  upper = Argument.from_float(F64(whole) + 20.0 / F64(whole))
+  bessel.modes(wall, upper, 3, lower: Argument.from_int(whole))
 }
 
 test "a narrow band above 100,000 orders needs little room" {

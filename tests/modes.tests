@@ -171,11 +171,11 @@ test "so is a large band, where dozens of modes print alike" {
   expect band(wall, "-1", "150", digits) == by_hand(wall, 0.0, 150.0, digits)
 }
 
-type Height = Int where 1 <= it <= 5_000
+type WholePart = Int where 1 <= it <= 5_000
 
 // Modes near x are about 4 / x apart.
-test "two bands that meet give the list of the whole" (wall: Wall, height: Height, offset: u8) {
-  middle = F64(height) + F64(offset) / 256.0
+test "two bands that meet give the list of the whole" (wall: Wall, whole: WholePart, offset: u8) {
+  middle = F64(whole) + F64(offset) / 256.0
   (lower, upper) = (middle - 20.0 / middle, middle + 20.0 / middle)
   expect band(wall, "{lower}", "{middle}", 2) + band(wall, "{middle}", "{upper}", 2)
     == band(wall, "{lower}", "{upper}", 2)
