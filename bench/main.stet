@@ -1,5 +1,6 @@
 // Times the package, from everyday sizes up to large ones.
-import bessel { Argument, InvalidPosition, Mode, NotSettled, TooWide, WrongWall }
+import bessel { Argument, InvalidPosition, NotSettled, TooWide, WrongWall }
+import ../tests/helpers { mode_of }
 
 const min_time = 300ms
 
@@ -35,13 +36,7 @@ fn time_modes(lower: Str, upper: Str, digits: Size) {
 }
 
 fn time_shape(order: Size, number: Size, count: Size, digits: Size) {
-  mode = Mode {
-    order,
-    number,
-    zero: bessel.slope_zeros(order, 1, 0, first: number)[0],
-    wall: :rigid,
-  }
-
+  mode = mode_of(:rigid, order, number)
   positions = List.filled_by(count, i => Argument.parse("{F64(i + 1) / F64(count)}"))
   time(
     "shape of ({order}, {number}), {digits} digits",

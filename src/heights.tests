@@ -1,14 +1,10 @@
-import ./fixed { power_of_ten }
+import ../tests/helpers { fraction }
 import ./plan { Plan }
 import ./run { Quantity }
 import ./words
 
-fn position_of(top: Int, bottom: Int) -> Argument {
-  Argument.from_ratio(Integer.from_int(top), Integer.from_int(bottom))
-}
-
 test "no height is returned if a run starts too low, or has too few words" {
-  (zero, position) = (roots.estimates(each(Quantity.all), 1, 3, 60, 32), position_of(2, 3))
+  (zero, position) = (roots.estimates(each(Quantity.all), 1, 3, 60, 32), fraction(2, 3))
   sound = Plans.new(stretched(position, zero.coarse), :values, 60, 32)
   expect compare_runs(1, zero, position, 60, sound) is not none
 
@@ -17,7 +13,7 @@ test "no height is returned if a run starts too low, or has too few words" {
 }
 
 test "no height is returned if either run's zero has too few digits" {
-  (quantity, position) = (each(Quantity.all), position_of(2, 3))
+  (quantity, position) = (each(Quantity.all), fraction(2, 3))
   (sound, short) = (roots.estimates(quantity, 1, 3, 60, 32), roots.estimates(quantity, 1, 3, 5, 32))
   zero =
     each(Estimates { ..sound, coarse: short.coarse }, Estimates { ..sound, fine: short.coarse })
@@ -49,10 +45,10 @@ fn expect_sound_runs(order: Order, number: Size, position: Argument, digits: Dig
 }
 
 test "a height is right to well past its guard bits" (order: u8, skipped: u8, top: u8, digits: u8) {
-  expect_sound_runs(order, Int(skipped) + 1, position_of(Int(top) + 1, 256), digits)
+  expect_sound_runs(order, Int(skipped) + 1, fraction(Int(top) + 1, 256), digits)
 }
 
 // The precision goes up a word at a time, so some count of digits in any 20 has the least to spare.
 test "so is one at the wall, where the zero's error counts in full" {
-  expect_sound_runs(each(0, 1, 5_000), 1, position_of(1, 1), each(0..20))
+  expect_sound_runs(each(0, 1, 5_000), 1, fraction(1, 1), each(0..20))
 }

@@ -1,9 +1,6 @@
 import big { Nat }
 import ./fixed { limit }
-
-fn ratio(numerator: u64, places: Size) -> Ratio {
-  Ratio { numerator: Nat.from_u64(numerator), denominator: Nat.from_u64(10).pow(places) }
-}
+import ./ratios { decimal }
 
 // The lowest orders with J below 2^-bits came from mpmath.
 test "the starting order is high enough, and not much higher" {
@@ -22,7 +19,7 @@ test "the starting order is high enough, and not much higher" {
 }
 
 test "the two runs differ in starting order and precision, at the ends of every range" {
-  x = each(ratio(1, 9999), ratio(1, 30), ratio(1, 0), ratio(u64(limit), 0))
+  x = each(decimal(1, 9999), decimal(1, 30), decimal(1, 0), decimal(u64(limit), 0))
   plans = Plans.new(x, each(Goal.all), each(0, 30, limit), each(32, 1 << 36))
   expect 1 <= plans.coarse.start_order < plans.fine.start_order
   expect 2 <= plans.coarse.precision < plans.fine.precision

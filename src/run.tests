@@ -1,10 +1,7 @@
 // Rounding is only safe if a run's error is below its last guard bit. Two runs that agree don't
 // show that, so these measure it against a run with 200 more.
 import ./plan { Plans }
-
-fn ratio(numerator: u64, places: Size) -> Ratio {
-  Ratio { numerator: Nat.from_u64(numerator), denominator: Nat.from_u64(10).pow(places) }
-}
+import ./ratios { decimal }
 
 // Returns the quantity at an order before it's rounded, in units of 2^-256 of the last digit.
 fn Run.unrounded(edit self, order: Size) -> Integer {
@@ -40,10 +37,10 @@ fn expect_sound_runs(x: Ratio, digits: Digits) {
 type Places = Int where 0 <= it <= 30
 
 test "a run is right to well past its guard bits" (top: u8, places: Places, digits: u8) {
-  expect_sound_runs(ratio(u64(top) + 1, places), digits)
+  expect_sound_runs(decimal(u64(top) + 1, places), digits)
 }
 
 // The precision goes up a word at a time, so some count of digits in any 20 has the least to spare.
 test "a long run is right to well past its guard bits" {
-  expect_sound_runs(ratio(20_000_123, 3), each(0..20))
+  expect_sound_runs(decimal(20_000_123, 3), each(0..20))
 }

@@ -1,8 +1,5 @@
 // A sweep is compared with the same recurrence in exact fractions, which is never rescaled.
-
-fn ratio(numerator: u64, denominator: u64) -> Ratio {
-  Ratio { numerator: Nat.from_u64(numerator), denominator: Nat.from_u64(denominator) }
-}
+import ./ratios { ratio }
 
 fn Sweep.unscaled(self, value: [u64]) -> Integer { words.to_integer(value).shl(64 * @exponent) }
 

@@ -1,10 +1,6 @@
-import big { Integer, Nat }
 import ./fixed { Fixed, Order, power_of_ten }
+import ./ratios { ratio }
 import ./roots
-
-fn ratio(x: Fixed) -> Ratio {
-  Ratio { numerator: x.units.magnitude, denominator: power_of_ten(x.digits).magnitude }
-}
 
 fn count_below(x: Ratio, quantity: Quantity, order: Size, guard_bits: Size) -> Int? {
   var tallies = Tallies.new(x, quantity, Plans.new(x, :ratio, 0, guard_bits))
@@ -14,7 +10,10 @@ fn count_below(x: Ratio, quantity: Quantity, order: Size, guard_bits: Size) -> I
 // Returns a bound that's 10^-places past a zero, or short of it if the side is -1.
 fn beside(zero: Fixed, side: Int, places: Size) -> Ratio {
   offset = power_of_ten(zero.digits - places).mul_int(side)
-  ratio(Fixed { ..zero, units: zero.units.add(offset) })
+  Ratio {
+    numerator: zero.units.add(offset).magnitude,
+    denominator: power_of_ten(zero.digits).magnitude,
+  }
 }
 
 // The counts are from Abramowitz and Stegun's table 9.5.
@@ -24,7 +23,7 @@ test "one pair of runs counts the zeros of every order" {
     (Quantity.slope, [2, 3, 3, 2, 2, 1, 1, 1, 1]),
   )
 
-  x = Ratio { numerator: Nat.from_u64(10), denominator: Nat.from_u64(1) }
+  x = ratio(10, 1)
   var tallies = Tallies.new(x, quantity, Plans.new(x, :ratio, 0, 32))
   for order in reverse 0..100 { expect tallies.read(order) == (expected.get(order) else 0) }
 }
@@ -70,7 +69,7 @@ test "a run alone is right or holds back, at every distance from a zero of a hig
 }
 
 test "no count is given if a run starts too low" {
-  x = Ratio { numerator: Nat.from_u64(100), denominator: Nat.from_u64(1) }
+  x = ratio(100, 1)
   sound = Plans.new(x, :ratio, 0, 32)
   spoiled = Plans.of(Plan { ..sound.coarse, start_order: 50 }, sound.fine)
   var tallies = Tallies.new(x, each(Quantity.all), spoiled)

@@ -2,17 +2,16 @@
 // runs that are too long to store.
 import bessel { Argument, Fixed, Wall }
 import big { Integer }
+import ../tests/helpers { blank_mode, fraction, mode_of, zero_of }
 
 const cases: Str = embed "reference/cases.txt"
 
 fn parse_int(text: Str) -> Int { text.to_int() else panic("cases.txt has a bad number") }
 
-// The mode is written as "ORDER,NUMBER". Its listed zero isn't read, so it's left blank.
+// The mode is written as "ORDER,NUMBER".
 fn height(wall: Wall, name: Str, position: Str, digits: Size) -> List<Fixed> {
   [order, number] = name.split(',').map(parse_int) else panic("cases.txt has a bad mode")
-  zero = Fixed { units: Integer.from_int(0), digits: 0 }
-  mode = bessel.Mode { order, number, zero, wall }
-  bessel.shape(mode, wall, [Argument.parse(position)], digits)
+  bessel.shape(blank_mode(wall, order, number), wall, [Argument.parse(position)], digits)
 }
 
 fn matches_reference(line: Str) -> Bool {
@@ -78,12 +77,7 @@ fn is_whole_band(wall: Wall, upper: Int) -> Bool {
   }
 
   for order, count in counts {
-    next = match wall {
-      :soft => bessel.zeros(order, 1, 12, first: count + 1)
-      :rigid => bessel.slope_zeros(order, 1, 12, first: count + 1)
-    }
-
-    if next[0].to_float() < F64(upper) { return false }
+    if zero_of(wall, order, count + 1, 12).to_float() < F64(upper) { return false }
   }
 
   true
@@ -107,13 +101,8 @@ fn is_found_in_band(order: Size, number: Size) -> Bool {
 // Between the center and the wall, a soft wall's mode crosses zero once for each lower mode of its
 // order.
 fn has_its_rings(order: Size, number: Size, steps: Size) -> Bool {
-  zero = bessel.zeros(order, 1, 0, first: number)[0]
-  mode = bessel.Mode { order, number, zero, wall: :soft }
-  positions = List.filled_by(steps + 1, step => {
-    Argument.from_ratio(Integer.from_int(step), Integer.from_int(steps))
-  })
-
-  heights = bessel.shape(mode, :soft, positions, 20)
+  positions = List.filled_by(steps + 1, step => fraction(step, steps))
+  heights = bessel.shape(mode_of(:soft, order, number), :soft, positions, 20)
   var changes = 0
   for i in 1..steps {
     changes += Int(heights[i].units.negative != heights[i - 1].units.negative)

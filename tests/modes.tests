@@ -1,24 +1,25 @@
 import bessel { Argument, Fixed, Mode, NotSettled, TooWide, Wall }
 import big { Integer }
+import ./helpers { mode_of, zero_of }
 
 fn band(wall: Wall, lower: Str, upper: Str, digits: Size, attempts: Size = 8) -> List<Mode> {
   bessel.modes(wall, Argument.parse(upper), digits, Argument.parse(lower), attempts)
 }
 
-fn printed(modes: [Mode]) -> Text {
+fn listing(modes: [Mode]) -> Text {
   modes.map(mode => "({mode.order}, {mode.number}) {mode.zero}").join(", ")
 }
 
 test "a rigid wall's first modes come in the same order when they print alike" {
   six = Argument.from_int(6)
-  expect printed(bessel.modes(:rigid, six, 4))
+  expect listing(bessel.modes(:rigid, six, 4))
     == "(1, 1) 1.8412, (2, 1) 3.0542, (0, 1) 3.8317, (3, 1) 4.2012, (4, 1) 5.3176, (1, 2) 5.3314"
-  expect printed(bessel.modes(:rigid, six, 1))
+  expect listing(bessel.modes(:rigid, six, 1))
     == "(1, 1) 1.8, (2, 1) 3.1, (0, 1) 3.8, (3, 1) 4.2, (4, 1) 5.3, (1, 2) 5.3"
 }
 
 test "a mode is numbered among all its order's zeros, and not just those in the band" {
-  expect printed(band(:soft, "5", "9", 6))
+  expect listing(band(:soft, "5", "9", 6))
     == "(2, 1) 5.135622, (0, 2) 5.520078, (3, 1) 6.380162, (1, 2) 7.015587, "
       + "(4, 1) 7.588342, (2, 2) 8.417244, (0, 3) 8.653728, (5, 1) 8.771484"
 }
@@ -28,9 +29,9 @@ const just_above = "2.404825557695772768621631879326454643124244909146"
 
 test "the true zero decides its side of a bound" {
   expect band(:soft, "0", just_below, 2).is_empty()
-  expect printed(band(:soft, "0", just_above, 2)) == "(0, 1) 2.40"
+  expect listing(band(:soft, "0", just_above, 2)) == "(0, 1) 2.40"
   expect band(:soft, just_above, "3", 2).is_empty()
-  expect printed(band(:soft, just_below, just_above, 2)) == "(0, 1) 2.40"
+  expect listing(band(:soft, just_below, just_above, 2)) == "(0, 1) 2.40"
 }
 
 test "the call fails if the attempts run out before a zero's side of either bound is settled" {
@@ -47,12 +48,12 @@ test "each wall has thousands of modes up to 200" {
 
   modes = bessel.modes(wall, Argument.from_int(200), 10)
   expect modes.size == count
-  expect printed(modes.last_items(1)) == last
+  expect listing(modes.last_items(1)) == last
 }
 
 test "a narrow band high up has just its own modes" {
-  expect printed(band(:rigid, "2000", "2000.008", 12)) == "(1486, 80) 2000.006451328514"
-  expect printed(band(:soft, "2000", "2000.008", 12))
+  expect listing(band(:rigid, "2000", "2000.008", 12)) == "(1486, 80) 2000.006451328514"
+  expect listing(band(:soft, "2000", "2000.008", 12))
     == "(815, 283) 2000.007079872925, (143, 567) 2000.007161406415"
 }
 
@@ -62,7 +63,7 @@ test "a band that's far too wide is refused, and the caller can go on to ask for
 
   modes = band(:rigid, "0", "200", 10)
   expect modes.size == 5_078
-  expect printed(modes.last_items(1)) == "(37, 47) 199.9835160499"
+  expect listing(modes.last_items(1)) == "(37, 47) 199.9835160499"
 }
 
 expect "{TooWide {}}" == "the band holds more than 1,000,000 modes, which is the limit"
@@ -97,7 +98,7 @@ test "only the modes in a band count toward its limit, and not those below it" {
 
   modes = band(:rigid, "1000000", "1000000.00004", 12)
   expect modes.size == 8
-  expect printed(modes.first_items(1)) == "(795358, 28077) 1000000.000011903129"
+  expect listing(modes.first_items(1)) == "(795358, 28077) 1000000.000011903129"
 }
 
 test "a band that's backward, has no width or is below every mode is empty" {
@@ -119,22 +120,15 @@ test "a band that's backward, has no width or is below every mode is empty" {
 
 test "a lower bound that's negative or tiny acts as 0" {
   lower = each("-10", "-1099511627776", "1e-9999", "0.999")
-  expect printed(band(:rigid, lower, "2", 3, attempts: 1)) == "(1, 1) 1.841"
+  expect listing(band(:rigid, lower, "2", 3, attempts: 1)) == "(1, 1) 1.841"
 }
 
 // These are 60164.619104318936… and 60164.619104318941…, which are the same to 11 places.
 test "a close pair takes another attempt to be placed, and the caller is told if they run out" {
   (lower, upper) = ("60164.6191", "60164.61911")
   expect band(:soft, lower, upper, 3, attempts: 1) fails NotSettled { attempts: 1 }
-  expect printed(band(:soft, lower, upper, 3, attempts: 2))
+  expect listing(band(:soft, lower, upper, 3, attempts: 2))
     == "(28442, 7113) 60164.619, (2767, 17788) 60164.619"
-}
-
-fn zero_of(wall: Wall, order: Size, number: Size, digits: Size) -> Fixed {
-  match wall {
-    :soft => bessel.zeros(order, 1, digits, first: number)[0]
-    :rigid => bessel.slope_zeros(order, 1, digits, first: number)[0]
-  }
 }
 
 // The plain version: ask for each order's zeros one by one, and sort them by hand.
@@ -146,7 +140,7 @@ fn by_hand(wall: Wall, lower: F64, upper: F64, digits: Size) -> List<Mode> {
       if zero > upper { break }
       if zero < lower { continue }
 
-      found.push((zero, Mode { order, number, zero: zero_of(wall, order, number, digits), wall }))
+      found.push((zero, mode_of(wall, order, number, digits)))
     }
   }
 
@@ -191,7 +185,7 @@ test "a bound that's a hair from a zero has it on just one side" (
   zero = zero_of(wall, order, number, digits)
   lower = "{Fixed { ..zero, units: zero.units.sub_int(1) }}"
   upper = "{Fixed { ..zero, units: zero.units.add_int(1) }}"
-  expected = Mode { order, number, zero: zero_of(wall, order, number, 1), wall }
+  expected = mode_of(wall, order, number, 1)
   expect band(wall, lower, upper, 1) == [expected]
 
   finer = zero_of(wall, order, number, digits + 30)

@@ -1,14 +1,9 @@
 import bessel { Argument, Fixed, InvalidPosition, Mode, NotSettled, Wall, WrongWall }
 import big { Integer }
+import ./helpers { blank_mode, fraction, mode_of, printed, zero_of }
 import ./series
 
-fn printed(numbers: [Fixed]) -> Text { numbers.map(number => "{number}").join(" ") }
-
 fn positions(text: Str) -> List<Argument> { text.words().map(word => Argument.parse(word)) }
-
-fn ratio(top: Int, bottom: Int) -> Argument {
-  Argument.from_ratio(Integer.from_int(top), Integer.from_int(bottom))
-}
 
 fn listed(wall: Wall, order: Size, number: Size, upper: Size = 200, digits: Size = 20) -> Mode {
   modes = bessel.modes(wall, Argument.from_int(upper), digits)
@@ -29,7 +24,7 @@ test "a soft wall's mode is zero at the wall" {
 }
 
 test "positions may come in any order, and may repeat" {
-  across = [ratio(9, 10), ratio(1, 3), ratio(0, 1), ratio(1, 3)]
+  across = [fraction(9, 10), fraction(1, 3), fraction(0, 1), fraction(1, 3)]
   expect printed(bessel.shape(listed(:soft, 2, 1), :soft, across, 12))
     == "0.177144891356 0.284660966871 0.000000000000 0.284660966871"
 }
@@ -133,16 +128,6 @@ test "the digits that a mode was listed to don't change its heights" {
     == bessel.shape(listed(wall, 2, 3, 12, digits: 100), wall, across, 60)
 }
 
-// Returns a mode as a band would list it, without listing the others.
-fn mode_of(wall: Wall, order: Size, number: Size, digits: Size = 0) -> Mode {
-  zeros = match wall {
-    :soft => bessel.zeros(order, 1, digits, first: number)
-    :rigid => bessel.slope_zeros(order, 1, digits, first: number)
-  }
-
-  Mode { order, number, zero: zeros[0], wall }
-}
-
 test "at a soft wall, every mode is zero to any digits, with no minus sign" (
   order: u8,
   skipped: u8,
@@ -162,8 +147,8 @@ test "a negative height that rounds to zero has no minus sign" {
 // Finding either of these zeros would take hours.
 test "the center, an empty list and a refusal take no time, however high the mode is" {
   (order, center) = each((0, "1.000"), (1, "0.000"))
-  (wall, zero) = (each(Wall.all), Fixed { units: Integer.from_int(0), digits: 0 })
-  mode = Mode { order, number: 1 << 38, zero, wall }
+  wall = each(Wall.all)
+  mode = blank_mode(wall, order, 1 << 38)
   expect printed(bessel.shape(mode, wall, positions("0 -0.0"), 3)) == "{center} {center}"
   expect bessel.shape(mode, wall, [], 3).is_empty()
   expect bessel.shape(mode, wall, positions("0.5 2"), 3) fails InvalidPosition { index: 1 }
@@ -171,7 +156,7 @@ test "the center, an empty list and a refusal take no time, however high the mod
 
 // The plain version: the power series, at the position times a zero with digits to spare.
 fn by_series(wall: Wall, order: Size, number: Size, position: Argument, digits: Size) -> Fixed {
-  zero = mode_of(wall, order, number, digits + 60).zero
+  zero = zero_of(wall, order, number, digits + 60)
   top = zero.units.mul(position.numerator)
   bottom = Integer.from_int(10).pow(zero.digits).mul(position.denominator.to_integer())
   Fixed { units: series.value(order, top, bottom, digits), digits }
@@ -188,7 +173,7 @@ test "each height agrees with the power series" (
   tops: [u8; 4],
   digits: Places,
 ) {
-  across = tops.map(top => ratio(top, 255))
+  across = tops.map(top => fraction(top, 255))
   expect bessel.shape(mode_of(wall, order, number), wall, across, digits)
     == across.map(position => by_series(wall, order, number, position, digits))
 }

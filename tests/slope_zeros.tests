@@ -1,8 +1,7 @@
-import bessel { Argument, Fixed, NotSettled }
+import bessel { Argument, NotSettled }
 import big { Integer }
+import ./helpers { printed }
 import ./series
-
-fn printed(numbers: [Fixed]) -> Text { numbers.map(number => "{number}").join(" ") }
 
 test "the first zeros of slopes are the published ones, without zero itself" {
   expect printed(bessel.slope_zeros(1, 3, 10)) == "1.8411837813 5.3314427735 8.5363163663"

@@ -1,8 +1,6 @@
 import bessel { Argument, Fixed, NotSettled }
-import big { Integer }
+import ./helpers { fraction, printed }
 import ./series
-
-fn printed(numbers: [Fixed]) -> Text { numbers.map(number => "{number}").join(" ") }
 
 fn matches_series(x: Argument, first: Size, count: Size, digits: Size) -> Bool {
   bessel.slopes(x, count, digits, first) == List.filled_by(count, i => {
@@ -12,7 +10,7 @@ fn matches_series(x: Argument, first: Size, count: Size, digits: Size) -> Bool {
 }
 
 test "the slope of order zero is minus the value of order one" (top: i16, digits: u8) {
-  x = Argument.from_ratio(Integer.from_int(top), Integer.from_int(100))
+  x = fraction(top, 100)
   expect bessel.slopes(x, 1, digits)[0].units == bessel.values(x, 2, digits)[1].units.neg()
 }
 
@@ -36,7 +34,7 @@ type Few = Int where 0 <= it <= 6
 type Low = Int where 0 <= it <= 100
 
 test "slopes agree with the power series" (top: i16, first: Low, count: Few, digits: u8) {
-  x = Argument.from_ratio(Integer.from_int(2 * Int(top) + 1), Integer.from_int(700))
+  x = fraction(2 * Int(top) + 1, 700)
   expect matches_series(x, first, count, digits)
 }
 

@@ -1,8 +1,7 @@
 import bessel { Argument, Fixed, NotSettled }
 import big { Integer }
+import ./helpers { fraction, printed }
 import ./series
-
-fn printed(numbers: [Fixed]) -> Text { numbers.map(number => "{number}").join(" ") }
 
 fn matches_series(x: Argument, first: Size, count: Size, digits: Size) -> Bool {
   bessel.values(x, count, digits, first) == List.filled_by(count, i => {
@@ -57,7 +56,7 @@ test "values agree with the power series" (
   count: Few,
   digits: u8,
 ) {
-  x = Argument.from_ratio(Integer.from_int(top), Integer.from_int(Int(bottom) * 7 + 200))
+  x = fraction(top, Int(bottom) * 7 + 200)
   expect matches_series(x, first, count, digits)
 }
 

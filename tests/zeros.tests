@@ -1,8 +1,7 @@
-import bessel { Argument, Fixed, NotSettled }
+import bessel { Argument, NotSettled }
 import big { Integer }
+import ./helpers { printed }
 import ./series
-
-fn printed(numbers: [Fixed]) -> Text { numbers.map(number => "{number}").join(" ") }
 
 test "the first zeros are those of Abramowitz and Stegun's table 9.5" {
   expect printed(bessel.zeros(0, 3, 10)) == "2.4048255577 5.5200781103 8.6537279129"
