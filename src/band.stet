@@ -151,7 +151,9 @@ fn count_modes(wall: Wall, lower: Argument, upper: Argument, guard_bits: GuardBi
 
     skipped = try at_lower.read(order)
     last = try at_upper.read(order)
-    pending.add(order, skipped, last)
+
+    // In a narrow band, nearly every order has no modes, and the call would only slow it down.
+    if last > skipped { pending.add(order, skipped, last) }
   }
 
   pending

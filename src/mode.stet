@@ -6,6 +6,7 @@ import ./plan
 import ./roots { is_found_zero }
 import ./run { Quantity }
 import ./settling { Attempts, NotSettled }
+import ./tally { Counted }
 
 part proofs/mode
 
@@ -66,7 +67,7 @@ pub fn Pending.new(wall: Wall) -> Pending { Pending { wall, modes: [] } }
 pub fn Pending.size(self) -> Size { @modes.size }
 
 // Adds an order's modes after number `skipped` and up to `last`, unless they'd go over the limit.
-pub fn Pending.add(edit self, order: Order, skipped: Int, last: Int) fails TooWide {
+pub fn Pending.add(edit self, order: Order, skipped: Counted, last: Counted) fails TooWide {
   claim fails == ((old @modes).size + last - skipped > max_modes)
   claim @wall == old @wall and (succeeds or @modes == old @modes)
   claim if succeeds { has_added(@modes, old @modes, order, skipped, last) }

@@ -20,7 +20,7 @@ pub spec fn is_found_at(
   units: Int,
 ) -> Bool {
   size = Fraction { top: x.numerator.magnitude.value(), bottom: x.denominator.value() }
-  any guard_bits: Int {
+  any guard_bits: Size {
     two_runs_gave(Answer { quantity, order, digits, units }, size, size, guard_bits)
   }
 }

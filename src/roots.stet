@@ -106,7 +106,8 @@ pub fn zero(
   claim before estimates(of, at, asked, _, _) { of == quantity and at == order and asked == number }
 
   claim if fails {
-    Estimates.agreed.calls.size == attempts
+    estimates.calls.size == attempts
+      and Estimates.agreed.calls.size == attempts
       and every Estimates.agreed returned units { units is none }
   }
 

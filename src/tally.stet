@@ -5,8 +5,12 @@
 import big
 import ./plan { Plan, Plans }
 import ./run { Quantity }
-import ./sweep { Ratio, Sweep }
+import ./sweep { Ratio, Sweep, max_start_order }
 import ./words { magnitude, value_of }
+
+// How many zeros a run counted, at most one for each of its steps. A run with a wrong sign could
+// make it -1 for order 0's slope, and that none does is only tested.
+pub type Counted = Int where -1 <= it <= max_start_order + 2
 
 // Two runs at one bound, which go down side by side.
 pub type Tallies { coarse: Tally, fine: Tally }
@@ -38,7 +42,7 @@ pub fn Tallies.new(x: Ratio, quantity: Quantity, plans: Plans) -> Tallies {
 
 // Returns how many of an order's positive zeros are below the bound, if both runs can tell and say
 // the same. Orders have to be read from the highest down.
-pub fn Tallies.read(edit self, order: Size) -> Int? {
+pub fn Tallies.read(edit self, order: Size) -> Counted? {
   proved require @can_read(order)
   claim @coarse.continues(old @coarse) and @can_read(order - 1)
   claim if result is some(count) { @both_show(order, count) }
@@ -100,7 +104,7 @@ fn Tally.new(x: Ratio, quantity: Quantity, plan: Plan) -> Tally {
 }
 
 // Returns this run's count, or none if one of the order's zeros is too near the bound to tell.
-fn Tally.read(edit self, order: Size) -> Int? {
+fn Tally.read(edit self, order: Size) -> Counted? {
   proved require @can_read(order)
   claim @continues(old self) and @can_read(order - 1)
   claim if result is some(count) { @shows(order, count) }
