@@ -145,6 +145,7 @@ fn count_modes(wall: Wall, lower: Argument, upper: Argument, guard_bits: GuardBi
   var at_upper = tallies_at(upper, wall, guard_bits)
   var pending = Pending.new(wall)
   for order in reverse 0..highest_order(upper) + 1 {
+    // The runs stay at their bounds, and go down with the loop.
     invariant is_at(at_lower, lower, wall) and at_lower.can_read(order - 1)
     invariant is_at(at_upper, upper, wall) and at_upper.can_read(order - 1)
     invariant pending.wall == wall and has_counted_from(order, pending.listed(), wall, lower, upper)

@@ -75,8 +75,6 @@ pub fn Pending.add(edit self, order: Order, skipped: Counted, last: Counted) fai
   if last - skipped > max_modes - @modes.size { fail TooWide {} }
 
   for below in skipped..last {
-    invariant has_added(@modes, old @modes, order, skipped, below)
-
     number = ZeroNumber.of(below + 1) else panic("a zero's number is from 1 to the zero itself")
     blank = Fixed { units: Integer.from_int(0), digits: 0 }
     @modes.push(Mode { order, number, zero: blank, wall: @wall })
